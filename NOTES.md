@@ -1,0 +1,23 @@
+# Notes
+
+## Open questions about the spec
+- **Does "one faulty office in four" mean exactly four offices?** The program takes any number n
+  from 4 up, and tolerates f = (n - 1) / 3 faulty ones, rounded down. That's one of four, and never
+  less than a quarter. A bulletin has at least n - f reports, which is three of four.
+- **What is a drought?** The spec gives no scale. Rainfall below 75% of the district's normal is a
+  watch, below 50% a warning, and below 25% an emergency.
+- **What if two included reports differ about a district?** The driest figure counts. So a faulty
+  office can raise a false alarm, but can't hide a drought that another included report shows.
+- **Should one office be enough to call a district normal?** It is, for its own districts. Agreement
+  makes everyone use the same figures, and can't make them true, so a faulty office whose report is
+  the only one included for a district decides that district's level.
+
+## Rules that must always hold
+These hold while at most f offices are faulty, in whatever order messages arrive.
+1. Honest offices that finish include the same reports, in the same versions.
+2. A bulletin has at least n - f reports, and so at least three.
+3. If an honest office's report is included, it has the figures that the office filed.
+4. No honest office votes against a report until n - f reports are sure to be included.
+5. A district with no included report is marked unknown, and never normal.
+6. A district is never called normal if an included report shows that it's dry.
+7. If their messages arrive in the end, all honest offices finish, with no deadline.
