@@ -1,0 +1,7 @@
+import ./group { Group }
+import ./message { Report }
+
+pub const four = Group { size: 4 }
+
+pub const dry = Report { figures: [12.5] }
+pub const wet = Report { figures: [80.0] }

@@ -1,0 +1,58 @@
+// What one office has heard, and from whom.
+import ./group { Group, OfficeId }
+import ./message { Message, Slot }
+
+// A set of offices.
+type Roll { members: List<Bool>, count: Size }
+  claim @count == range_list(0, @members.size).count(office => @members[office])
+
+fn Roll.new(group: Group) -> Roll { Roll { members: List.filled(group.size, false), count: 0 } }
+
+fn Roll.has(self, office: Int) -> Bool { 0 <= office < @members.size and @members[office] }
+
+// Returns false if the office was there already.
+fn Roll.add(edit self, office: OfficeId) -> Bool {
+  require office < @members.size
+
+  if @members[office] { return false }
+  @members[office] = true
+  @count += 1
+  true
+}
+
+pub type Inbox {
+  pub readonly group: Group,
+  speakers: Map<Slot, Roll> = Map(),
+  backers: Map<Message, Roll> = Map(),
+  settled: Map<Slot, Message> = Map(),
+}
+
+pub fn Inbox.new(group: Group) -> Inbox { Inbox { group } }
+
+// Records a message, unless its sender has already filled that slot. Returns whether it did.
+pub fn Inbox.add(edit self, sender: OfficeId, message: Message) -> Bool {
+  require sender < @group.size
+
+  slot = message.slot()
+  if not @speakers.get_or_insert_by(slot, () => Roll(@group)).add(sender) { return false }
+  edit backers = @backers.get_or_insert_by(message, () => Roll(@group))
+  _ = backers.add(sender)
+  if backers.count == @group.quorum() and not @settled.has(slot) { @settled[slot] = message }
+  true
+}
+
+pub fn Inbox.has(self, sender: Int, message: Message) -> Bool {
+  @backers.get(message) is some(backers) and backers.has(sender)
+}
+
+fn Inbox.count(self, message: Message) -> Size { @backers.get(message)?.count else 0 }
+
+// Whether so many offices sent this message that one of them must be honest.
+pub fn Inbox.has_honest_backer(self, message: Message) -> Bool {
+  @count(message) > @group.max_faulty()
+}
+
+pub fn Inbox.has_quorum(self, message: Message) -> Bool { @count(message) >= @group.quorum() }
+
+// The message that a quorum sent in this slot, if there is one yet.
+pub fn Inbox.settled_on(self, slot: Slot) -> read Message? { @settled.get(slot) }
