@@ -54,5 +54,10 @@ pub fn Inbox.has_honest_backer(self, message: Message) -> Bool {
 
 pub fn Inbox.has_quorum(self, message: Message) -> Bool { @count(message) >= @group.quorum() }
 
+// Whether a quorum has filled this slot, with the same message or not.
+pub fn Inbox.has_quorum_of_answers(self, slot: Slot) -> Bool {
+  (@speakers.get(slot)?.count else 0) >= @group.quorum()
+}
+
 // The message that a quorum sent in this slot, if there is one yet.
 pub fn Inbox.settled_on(self, slot: Slot) -> read Message? { @settled.get(slot) }

@@ -24,4 +24,7 @@ test "different versions and different authors don't add up" {
   expect inbox.add(0, :echo(0, dry)) and inbox.add(1, :echo(0, wet)) and inbox.add(2, :echo(1, dry))
   expect not inbox.has_honest_backer(:echo(0, dry))
   expect inbox.settled_on(:echo(0)) is none
+
+  expect not inbox.has_quorum_of_answers(:echo(0))
+  expect inbox.add(2, :echo(0, wet)) and inbox.has_quorum_of_answers(:echo(0))
 }

@@ -1,18 +1,20 @@
 // The rules that one honest office follows. It has no clock and no network: it's given a message,
 // and returns the messages to send to every office.
 import ./broadcast
+import ./coin { Coin }
 import ./group { Group, OfficeId }
 import ./inbox { Inbox }
 import ./message { Message, Report }
 import ./outbox { Outbox }
+import ./vote
 
-pub type Office { pub readonly inbox: Inbox, pub readonly outbox: Outbox }
+pub type Office { pub readonly coin: Coin, pub readonly inbox: Inbox, pub readonly outbox: Outbox }
 
 // Returns an office that has filed this report. The caller sends `:report(report)` for it.
-pub fn Office.new(group: Group, report: Report) -> Office {
+pub fn Office.new(group: Group, coin: Coin, report: Report) -> Office {
   var outbox = Outbox()
   _ = outbox.add(:report(report))
-  Office { inbox: Inbox(group), outbox }
+  Office { coin, inbox: Inbox(group), outbox }
 }
 
 pub fn Office.receive(edit self, sender: OfficeId, message: Message) -> List<Message> {
@@ -20,7 +22,7 @@ pub fn Office.receive(edit self, sender: OfficeId, message: Message) -> List<Mes
 
   if not @inbox.add(sender, message) { return [] }
   var sent = List<Message>()
-  for reply in replies(@inbox, sender, message) {
+  for reply in @replies(sender, message) {
     if @outbox.add(reply) { sent.push(reply) }
   }
 
@@ -28,10 +30,13 @@ pub fn Office.receive(edit self, sender: OfficeId, message: Message) -> List<Mes
 }
 
 // What the rules call for, now that this message is in the inbox. Some of it may be said already.
-fn replies(inbox: Inbox, sender: OfficeId, message: Message) -> List<Message> {
+fn Office.replies(self, sender: OfficeId, message: Message) -> List<Message> {
   match message {
     :report(version) => [:echo(sender, version)]
-    :echo(author, version) => broadcast.answer_echo(inbox, author, version)
-    :ready(author, version) => broadcast.answer_ready(inbox, author, version)
+    :echo(author, version) => broadcast.answer_echo(@inbox, author, version)
+    :ready(author, version) => broadcast.answer_ready(@inbox, author, version)
+    :estimate(round, _) | :pick(round, _) | :confirm(round, _) =>
+      vote.play(@inbox, @outbox, @coin, round)
+    :decide(author, choice) => vote.answer_decide(@inbox, author, choice)
   }
 }

@@ -1,4 +1,5 @@
-import ./helpers { dry, four, wet }
+import ./helpers { dry, four, test_coin, wet }
+import ./message { Choice, Round }
 
 // Gives the office the same message from each of these senders, and returns all that it sends.
 fn Office.hear(edit self, senders: [OfficeId], message: Message) -> List<Message> {
@@ -7,7 +8,7 @@ fn Office.hear(edit self, senders: [OfficeId], message: Message) -> List<Message
   sent
 }
 
-fn new_office() -> Office { Office(four, dry) }
+fn new_office() -> Office { Office(four, test_coin, dry) }
 
 test "an office echoes only the first version that an author sends it" {
   var office = new_office()
@@ -30,4 +31,53 @@ test "an office that was sent another version still accepts the quorum's" {
   expect broadcast.accepted(office.inbox, 3) is none
   _ = office.hear([0], :ready(3, dry))
   expect broadcast.accepted(office.inbox, 3) == dry
+}
+
+const first = Round { author: 2, number: 0 }
+const second = Round { author: 2, number: 1 }
+
+test "a choice needs two estimates to be passed on, three to be picked, and three picks" {
+  var office = new_office()
+  choice = each(Choice.all)
+  expect office.hear([3], :estimate(first, choice)) == []
+  expect office.hear([2], :estimate(first, choice)) == [:estimate(first, choice)]
+  expect office.hear([1], :estimate(first, choice)) == [:pick(first, choice)]
+  expect office.hear([3, 2], :pick(first, choice)) == []
+  expect office.hear([1], :pick(first, choice)) == [:confirm(first, choice)]
+}
+
+test "a confirmed choice is carried on, and decided only if the coin matches" {
+  var office = new_office()
+  choice = each(Choice.all)
+  expect office.hear([1, 2], :confirm(first, choice)) == []
+
+  var expected: List<Message> = [:estimate(second, choice)]
+  if choice == test_coin.flip(first) { expected.push(:decide(2, choice)) }
+  expect office.hear([3], :confirm(first, choice)) == expected
+}
+
+test "a split round follows the coin, once a quorum has confirmed" {
+  var office = new_office()
+  _ = office.hear([1, 2, 3], :estimate(first, :yes))
+  expect office.hear([1, 2, 3], :estimate(first, :no))
+    == [:estimate(first, :no), :confirm(first, none)]
+  expect office.hear([1, 2], :confirm(first, none)) == []
+  expect office.hear([3], :confirm(first, :yes)) == [:estimate(second, test_coin.flip(first))]
+}
+
+test "one office can't make a round split by saying that it is" {
+  var office = new_office()
+  _ = office.hear([1, 2, 3], :estimate(first, :yes))
+  expect office.hear([1, 2], :confirm(first, :yes)) == []
+  expect office.hear([3], :confirm(first, none)) == []
+}
+
+test "two decisions are joined, and three end the vote" {
+  var office = new_office()
+  expect office.hear([3], :decide(2, :no)) == []
+  expect office.hear([2], :decide(2, :no)) == [:decide(2, :no)]
+  expect vote.decision(office.inbox, 2) is none
+  _ = office.hear([1], :decide(2, :no))
+  expect vote.decision(office.inbox, 2) == :no
+  expect office.hear([1, 2, 3], :estimate(first, :no)) == []
 }
