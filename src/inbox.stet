@@ -54,6 +54,8 @@ pub fn Inbox.has_honest_backer(self, message: Message) -> Bool {
 
 pub fn Inbox.has_quorum(self, message: Message) -> Bool { @count(message) >= @group.quorum() }
 
+pub fn Inbox.has_exact_quorum(self, message: Message) -> Bool { @count(message) == @group.quorum() }
+
 // Whether a quorum has filled this slot, with the same message or not.
 pub fn Inbox.has_quorum_of_answers(self, slot: Slot) -> Bool {
   (@speakers.get(slot)?.count else 0) >= @group.quorum()

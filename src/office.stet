@@ -6,6 +6,7 @@ import ./group { Group, OfficeId }
 import ./inbox { Inbox }
 import ./message { Message, Report }
 import ./outbox { Outbox }
+import ./subset
 import ./vote
 
 pub type Office { pub readonly coin: Coin, pub readonly inbox: Inbox, pub readonly outbox: Outbox }
@@ -34,9 +35,17 @@ fn Office.replies(self, sender: OfficeId, message: Message) -> List<Message> {
   match message {
     :report(version) => [:echo(sender, version)]
     :echo(author, version) => broadcast.answer_echo(@inbox, author, version)
-    :ready(author, version) => broadcast.answer_ready(@inbox, author, version)
+    :ready(author, version) =>
+      broadcast.answer_ready(@inbox, author, version) + subset.vote_for(@inbox, @outbox, author)
     :estimate(round, _) | :pick(round, _) | :confirm(round, _) =>
       vote.play(@inbox, @outbox, @coin, round)
-    :decide(author, choice) => vote.answer_decide(@inbox, author, choice)
+    :decide(author, choice) => {
+      var replies = vote.answer_decide(@inbox, author, choice)
+      if @inbox.has_exact_quorum(message) {  // This is the message that ended the vote.
+        replies.append(subset.vote_against_missing(@inbox, @outbox))
+      }
+
+      replies
+    }
   }
 }

@@ -10,6 +10,10 @@ fn Office.hear(edit self, senders: [OfficeId], message: Message) -> List<Message
 
 fn new_office() -> Office { Office(four, test_coin, dry) }
 
+fn opening(author: OfficeId, choice: Choice) -> Message {
+  :estimate(Round { author, number: 0 }, choice)
+}
+
 test "an office echoes only the first version that an author sends it" {
   var office = new_office()
   expect office.hear([3], :report(dry)) == [:echo(3, dry)]
@@ -29,7 +33,7 @@ test "an office that was sent another version still accepts the quorum's" {
   expect office.hear([1], :ready(3, dry)) == []
   expect office.hear([2], :ready(3, dry)) == [:ready(3, dry)]
   expect broadcast.accepted(office.inbox, 3) is none
-  _ = office.hear([0], :ready(3, dry))
+  expect office.hear([0], :ready(3, dry)) == [opening(3, :yes)]
   expect broadcast.accepted(office.inbox, 3) == dry
 }
 
@@ -80,4 +84,33 @@ test "two decisions are joined, and three end the vote" {
   _ = office.hear([1], :decide(2, :no))
   expect vote.decision(office.inbox, 2) == :no
   expect office.hear([1, 2, 3], :estimate(first, :no)) == []
+}
+
+test "an office votes against a missing report only after three others have won" {
+  var office = new_office()
+  for author in 0..3 {
+    expect office.hear([0, 1, 2], :ready(author, dry))
+      == [:ready(author, dry), opening(author, :yes)]
+  }
+
+  expect office.hear([0, 1, 2], :decide(0, :yes)) == [:decide(0, :yes)]
+  expect office.hear([0, 1, 2], :decide(1, :yes)) == [:decide(1, :yes)]
+  expect office.hear([0, 1, 2], :decide(2, :yes)) == [:decide(2, :yes), opening(3, :no)]
+
+  // It doesn't change its vote when the report turns up.
+  expect office.hear([0, 1, 2], :ready(3, dry)) == [:ready(3, dry)]
+}
+
+test "an office finishes only when every vote has ended and every winner has arrived" {
+  var office = new_office()
+  for author in 0..3 { _ = office.hear([0, 1, 2], :decide(author, :yes)) }
+  for author in [0, 1, 3] { _ = office.hear([0, 1, 2], :ready(author, dry)) }
+
+  steps: List<Message> = [:decide(3, :no), :ready(2, wet)]
+  for step in each(steps, steps.reversed()) {
+    expect subset.outcome(office.inbox) is none
+    _ = office.hear([0, 1, 2], step)
+  }
+
+  expect subset.outcome(office.inbox) == subset.Subset { reports: [dry, dry, wet, none] }
 }

@@ -1,0 +1,49 @@
+// Agreement on a common subset (Ben-Or, Kelmer and Rabin, 1994), which joins each report's
+// broadcast to the vote on it.
+import ./broadcast
+import ./group { OfficeId }
+import ./inbox { Inbox }
+import ./message { Message, Report, Round }
+import ./outbox { Outbox }
+import ./vote
+
+// For each office, the version of its report that's included, or none if it's left out.
+pub data Subset { reports: List<Report?> }
+
+// An office votes for a report as soon as it has accepted a version.
+pub fn vote_for(inbox: Inbox, outbox: Outbox, author: OfficeId) -> List<Message> {
+  if broadcast.accepted(inbox, author) is none { return [] }
+  vote.begin(outbox, Round { author, number: 0 }, :yes)
+}
+
+// It votes against those that are still missing only once a quorum of reports have won their votes.
+// Having just accepted that many isn't enough: offices could each accept a different quorum, and
+// between them vote down too many.
+pub fn vote_against_missing(inbox: Inbox, outbox: Outbox) -> List<Message> {
+  var winners = 0
+  for author in 0..inbox.group.size {
+    if vote.decision(inbox, author) == :yes { winners += 1 }
+  }
+
+  if winners < inbox.group.quorum() { return [] }
+
+  var votes = List<Message>()
+  for author in 0..inbox.group.size {
+    votes.append(vote.begin(outbox, Round { author, number: 0 }, :no))
+  }
+
+  votes
+}
+
+// Returns none until every vote has ended, and every report that won has arrived.
+pub fn outcome(inbox: Inbox) -> Subset? {
+  var reports = List<Report?>()
+  for author in 0..inbox.group.size {
+    match try vote.decision(inbox, author) {
+      :yes => reports.push(try broadcast.accepted(inbox, author))
+      :no => reports.push(none)
+    }
+  }
+
+  Subset { reports }
+}
