@@ -1,0 +1,55 @@
+// All of the offices together. Its caller plays the network and the faulty offices: it may delay,
+// reorder, repeat or lose any message, and say anything in a faulty office's name. The one thing
+// that it can't do is forge an honest office's message.
+import ./coin { Coin }
+import ./group { Group, OfficeId, min_offices }
+import ./message { Message, Report }
+import ./office { Office }
+import ./subset { Subset }
+
+pub data Member { report: Report, is_faulty: Bool }
+
+pub type Region {
+  pub readonly group: Group,
+  pub readonly coin: Coin,
+  pub readonly members: List<Member>,
+  // A faulty member has an Office too, which shows what it would have said if it were honest.
+  offices: List<Office>,
+}
+
+// Each office has filed its report, and no message has arrived yet.
+pub fn Region.new(coin: Coin, members: [Member]) -> Region {
+  require members.size >= min_offices
+  require 3 * members.count(member => member.is_faulty) < members.size
+
+  group = Group { size: members.size }
+  Region {
+    group,
+    coin,
+    members,
+    offices: members.map(member => Office(group, coin, member.report)),
+  }
+}
+
+pub fn Region.can_send(self, sender: OfficeId, message: Message) -> Bool {
+  sender < @group.size and (@members[sender].is_faulty or @offices[sender].outbox.has(message))
+}
+
+// Returns what the recipient sends to every office in reply.
+pub fn Region.deliver(
+  edit self,
+  sender: OfficeId,
+  recipient: OfficeId,
+  message: Message,
+) -> List<Message> {
+  require @can_send(sender, message), recipient < @group.size
+
+  @offices[recipient].receive(sender, message)
+}
+
+// The reports that this office includes, or none if it hasn't finished.
+pub fn Region.outcome(self, office: OfficeId) -> Subset? {
+  require office < @group.size
+
+  subset.outcome(@offices[office].inbox)
+}
