@@ -3,8 +3,8 @@ import random
 import ./group { OfficeId }
 import ./message { Message }
 
-// A slow office's messages take this many times as long, so the others usually finish without it.
-const slow_factor = 1000
+// A slow office's messages take this many more ticks, so the others finish without it if they can.
+const slow_lag = 1_000_000
 
 pub data Envelope { tick: Int, sender: OfficeId, recipient: OfficeId, message: Frozen<Message> }
 
@@ -17,7 +17,7 @@ pub fn Network.new(take rng: random.Rng, is_slow: [Bool]) -> Network {
 pub fn Network.send(edit self, sender: OfficeId, recipient: OfficeId, message: Frozen<Message>) {
   // Most delays are short and a few are long, so that offices see things in very different orders.
   longest = 1 << @rng.below(11)
-  delay = @rng.between(1, longest) * if @is_slow[sender] { slow_factor } else { 1 }
+  delay = @rng.between(1, longest) + if @is_slow[sender] { slow_lag } else { 0 }
   @in_flight.push(Envelope { tick: @now + delay, sender, recipient, message }, arrives_before)
 }
 

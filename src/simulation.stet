@@ -1,41 +1,53 @@
 // Runs a region's offices on the simulated network, until it's empty.
 import random
 import ./coin { Coin }
+import ./faults { Adversary, Player }
 import ./group { OfficeId }
-import ./message { Message, Report }
+import ./message { Message }
 import ./network { Envelope, Network }
 import ./region { Member, Region }
 import ./subset { Subset }
 
-// A slow office is honest, and nobody else can tell it from one that has stopped.
-pub type Behavior = prompt | slow
-
-pub data Player { report: Report, behavior: Behavior }
-
 pub data Run { subset: Subset, message_count: Int }
+
+type Simulation { region: Region, network: Network, adversary: Adversary }
 
 // The same players and seed always give the same run. `watch` sees each message as it arrives.
 pub fn run(players: [Player], seed: Int, watch: fn(Envelope)) -> Run {
-  members = players.map(player => Member { report: player.report, is_faulty: false })
-  var region = Region(Coin { seed }, members)
-  var network = Network(random.new(seed), players.map(player => player.behavior == :slow))
-  for office, player in players { post(edit network, players, office, :report(player.report)) }
+  var simulation = Simulation(players, seed)
+  for office, player in players { simulation.post(office, :report(player.report)) }
 
   var message_count = 0
-  while network.next() is some(envelope) {
+  while simulation.network.next() is some(envelope) {
     watch(envelope)
     message_count += 1
-    for reply in region.deliver(envelope.sender, envelope.recipient, envelope.message.value) {
-      post(edit network, players, envelope.recipient, reply)
-    }
+    simulation.deliver(envelope)
   }
 
-  Run { subset: agreed_subset(region), message_count }
+  Run { subset: agreed_subset(simulation.region), message_count }
 }
 
-fn post(edit network: Network, players: [Player], sender: OfficeId, take message: Message) {
-  shared = Frozen.of(message)
-  for recipient in 0..players.size { network.send(sender, recipient, shared) }
+fn Simulation.new(players: [Player], seed: Int) -> Simulation {
+  members =
+    players.map(player => Member { report: player.report, is_faulty: player.behavior.is_faulty })
+  var seeds = random.new(seed)
+  Simulation {
+    region: Region(Coin { seed }, members),
+    network: Network(random.new(seeds.next()), players.map(player => player.behavior == :slow)),
+    adversary: Adversary(random.new(seeds.next()), players),
+  }
+}
+
+fn Simulation.deliver(edit self, envelope: Envelope) {
+  replies = @region.deliver(envelope.sender, envelope.recipient, envelope.message.value)
+  for reply in take replies { @post(envelope.recipient, reply) }
+}
+
+fn Simulation.post(edit self, sender: OfficeId, take message: Message) {
+  truth = Frozen.of(message)
+  for recipient in 0..@region.group.size {
+    for told in @adversary.tell(sender, recipient, truth) { @network.send(sender, recipient, told) }
+  }
 }
 
 fn agreed_subset(region: Region) -> Subset {
