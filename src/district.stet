@@ -3,7 +3,7 @@ import ./group { OfficeId }
 import ./message { Millimeters }
 import ./subset { Subset }
 
-pub type NormalRainfall = Decimal(1) where it > 0
+pub type NormalRainfall = Millimeters where it > 0
 
 // Where a figure for a district is found: in which office's report, and at which position.
 pub data Gauge { office: OfficeId, position: Size }

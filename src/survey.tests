@@ -1,0 +1,46 @@
+// A survey with districts A and B, in which the first office files these figures.
+fn survey_with(figures: Str) -> Survey {
+  others = `"E": {"A": 9}, "S": {}, "W": {}`
+  Survey.parse(`{"normal_mm": {"A": 10, "B": 20.5}, "offices": {"N": ` + "{figures}, {others}}}")
+}
+
+fn problem(source: Str) -> Text {
+  _ = Survey.parse(source) catch e { return e.reason }
+  "none"
+}
+
+fn problem_with(figures: Str) -> Text {
+  _ = survey_with(figures) catch e { return e.reason }
+  "none"
+}
+
+test "each district knows where its figures are" {
+  survey = survey_with(`{"B": 30, "A": 2.5}`)
+  expect survey.offices[0]
+    == Filing { name: "N", districts: [1, 0], report: Report { figures: [30, 2.5] } }
+  expect survey.districts[0].gauges
+    == [Gauge { office: 0, position: 1 }, Gauge { office: 1, position: 0 }]
+  expect survey.districts[1]
+    == District { name: "B", normal: 20.5, gauges: [Gauge { office: 0, position: 0 }] }
+  expect survey.find_office("S") == 2 and survey.find_office("s") is none
+}
+
+test "a forgery differs in every figure" {
+  survey = survey_with(`{"B": 20.5, "A": 0}`)
+  expect survey.forgery(survey.offices[0]) == Report { figures: [0, 10] }
+}
+
+test problem_with {
+  `{"C": 1}`         => `N reports on "C", which isn't in normal_mm`
+  `{"A": -1}`        => "offices.N.A must be at least 0"
+  `{"A": 1.25}`      => "offices.N.A must have at most 1 digits after the point"
+  `{"A": null}`      => "offices.N.A is null"
+  `{"A": 1, "A": 2}` => "offices.N.A appears twice"
+}
+
+test problem {
+  `{"normal_mm": {}, "offices": {"N": {}, "E": {}, "S": {}}}`                   => "it takes 4 offices to outvote a faulty one, and this has 3"
+  `{"normal_mm": {"A": 0}, "offices": {}}`                                      => "normal_mm.A must be more than 0"
+  `{"normal_mm": {}, "offices": {"N": {}, "E": {}, "S": {}, " ": {}}}`          => `the name " " is blank or has a control character`
+  `{"normal_mm": {"A\nB": 1}, "offices": {"N": {}, "E": {}, "S": {}, "W": {}}}` => `the name "A\nB" is blank or has a control character`
+}
