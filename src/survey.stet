@@ -54,7 +54,11 @@ pub fn Survey.parse(source: [u8]) -> Survey {
 // The error's own text hides the names in its path, which are what the user needs.
 fn explain(problem: json.Error) -> Invalid {
   Invalid {
-    reason: if problem.path.is_empty() { "{problem}" } else { "{problem.path} {problem.reason}" },
+    reason: if problem.path.is_empty() {
+      "the survey {problem}"
+    } else {
+      "{problem.path} {problem.reason}"
+    },
   }
 }
 
