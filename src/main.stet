@@ -1,5 +1,3 @@
-// bulletin FILE [--silent OFFICE] [--conflicting OFFICE] [--erratic OFFICE] [--slow OFFICE]
-//
 // Reads a survey, has its offices agree on a simulated network, and prints their bulletin.
 import cli
 import io
@@ -9,6 +7,7 @@ import ./faults { Behavior, Player }
 import ./group { Group }
 import ./simulation { Run }
 import ./survey { Invalid, Survey }
+import ./transcript
 
 // Has drought offices agree on their reports over a simulated network, and prints the bulletin.
 data Options {
@@ -18,6 +17,7 @@ data Options {
   erratic: List<Text>,      // this office drops, repeats, changes and invents messages
   slow: List<Text>,         // this office is honest, but its messages are very late
   seed: Int = 1,            // decides the delays, the coin and the lies
+  trace: Bool,              // first print each message, with the tick at which it arrives
 }
 
 Options is cli.Cli {
@@ -86,7 +86,10 @@ fn main() -> u8 {
   survey = Survey.parse(source) catch e { return refuse(e.reason) }
   players = cast(survey, options) catch e { return refuse(e.reason) }
 
-  run = simulation.run(players, options.seed, _ => {})
+  run = simulation.run(players, options.seed, envelope => {
+    if options.trace { Console.print(transcript.line(survey, envelope)) }
+  })
+
   Console.print(bulletin.text(survey, run.subset))
   Console.print(summary(survey, players, run, options.seed).trim_end())
   0

@@ -66,6 +66,20 @@ test "each option reaches its office" with scenarios {
   })
 }
 
+test "a trace has a line for each message, shows the lies, and changes nothing else"
+    with scenarios {
+  with_tool(() => {
+    fault = each("--conflicting", "--erratic")
+    plain = run_command("in {fault} West").stdout
+    traced = run_command("in {fault} West --trace").stdout
+    trace = traced.strip_suffix(plain) else panic("the bulletin comes last")
+    expect plain.contains(" {trace.lines().size.with_commas()} messages")
+    expect trace.contains("North -> East: report North: Highveld 31.5 mm, Riverbend 102.0 mm\n")
+    expect trace.contains("East -> South: estimate North, round 0: yes\n")
+    expect trace.contains(": echo North: Highveld 90.0 mm, Riverbend 120.0 mm\n")
+  })
+}
+
 fn refusal(message: Str) -> CommandResult {
   CommandResult { exit_code: 2, stderr: "bulletin: {message}\n" }
 }
