@@ -17,8 +17,39 @@ pub data Reading { office: OfficeId, rainfall: Millimeters }
 // An unknown district has no level, so it can't be mistaken for a normal one.
 pub type Status = unknown | measured(Level, Reading)
 
+spec fn is_level_of(level: Level, rainfall: Int, normal: Int) -> Bool {
+  match level {
+    :emergency => 4 * rainfall < normal
+    :warning => normal <= 4 * rainfall < 2 * normal
+    :watch => 2 * normal <= 4 * rainfall < 3 * normal
+    :normal => 3 * normal <= 4 * rainfall
+  }
+}
+
 // The driest figure counts, so a faulty office can't hide a drought that another one reports.
 pub fn District.status(self, subset: Subset) -> Status {
+  // A district with no included report is unknown.
+  claim if @gauges.all(gauge => not subset.includes(gauge.office)) { result == :unknown }
+  claim (result == :unknown) == every gauge in @gauges { figure(subset, gauge) is none }
+
+  // The figure that's shown is the driest agreed one, and the level is its level.
+  claim if result is :measured(level, reading) {
+    is_level_of(level, reading.rainfall.units, @normal.units)
+      and (any gauge in @gauges {
+        gauge.office == reading.office and figure(subset, gauge) == reading.rainfall
+      })
+      and (every gauge in @gauges {
+        if figure(subset, gauge) is some(rainfall) { reading.rainfall <= rainfall }
+      })
+  }
+
+  // The harm: a district is never called normal if any agreed figure for it is under 75% of normal.
+  claim if result is :measured(:normal, _) {
+    every gauge in @gauges {
+      if figure(subset, gauge) is some(rainfall) { 4 * rainfall.units >= 3 * @normal.units }
+    }
+  }
+
   var driest: Reading? = none
   for gauge in @gauges {
     rainfall = figure(subset, gauge) else continue
@@ -27,11 +58,17 @@ pub fn District.status(self, subset: Subset) -> Status {
   }
 
   reading = driest else return :unknown
-  :measured(level(@percent_of_normal(reading.rainfall)), reading)
+  :measured(level_for(@percent_of_normal(reading.rainfall)), reading)
 }
 
 // It's none if the report is left out, or if a faulty office made it too short.
 pub fn figure(subset: Subset, gauge: Gauge) -> Millimeters? {
+  claim if subset.reports.get(gauge.office) is some(some(report)) {
+    result == report.figures.get(gauge.position)
+  } else {
+    result is none
+  }
+
   report = try try subset.reports.get(gauge.office)
   try report.figures.get(gauge.position)
 }
@@ -41,7 +78,7 @@ pub fn District.percent_of_normal(self, rainfall: Millimeters) -> i128 {
   i128(rainfall.units) * 100 / i128(@normal.units)
 }
 
-fn level(percent: i128) -> Level {
+fn level_for(percent: i128) -> Level {
   if percent < 25 { return :emergency }
   if percent < 50 { return :warning }
   if percent < 75 { return :watch }

@@ -10,6 +10,8 @@ import ./vote
 // For each office, the version of its report that's included, or none if it's left out.
 pub data Subset { reports: List<Report?> }
 
+pub spec fn Subset.includes(self, office: Int) -> Bool { @reports.get(office) is some(some(_)) }
+
 // An office votes for a report as soon as it has accepted a version.
 pub fn vote_for(inbox: Inbox, outbox: Outbox, author: OfficeId) -> List<Message> {
   if broadcast.accepted(inbox, author) is none { return [] }
