@@ -26,12 +26,32 @@ pub type Inbox {
   backers: Map<Message, Roll> = Map(),
   settled: Map<Slot, Message> = Map(),
 }
+  claim every _, roll in @backers { roll.members.size == @group.size }
+  claim every slot, message in @settled { message.slot() == slot and @has_quorum(message) }
 
-pub fn Inbox.new(group: Group) -> Inbox { Inbox { group } }
+pub fn Inbox.new(group: Group) -> Inbox {
+  claim result.group == group
+  claim every sender: Int {
+    every message: Message { not result.has(sender, message) }
+  }
+
+  Inbox { group }
+}
 
 // Records a message, unless its sender has already filled that slot. Returns whether it did.
 pub fn Inbox.add(edit self, sender: OfficeId, message: Message) -> Bool {
   require sender < @group.size
+  claim @group == old @group
+  claim if result { @has(sender, message) }
+
+  // It records nothing else.
+  claim every other: Int {
+    every heard: Message {
+      if @has(other, heard) {
+        (old self).has(other, heard) or (other == sender and heard == message)
+      }
+    }
+  }
 
   slot = message.slot()
   if not @speakers.get_or_insert_by(slot, () => Roll(@group)).add(sender) { return false }
@@ -45,7 +65,17 @@ pub fn Inbox.has(self, sender: Int, message: Message) -> Bool {
   @backers.get(message) is some(backers) and backers.has(sender)
 }
 
+pub spec fn Inbox.backer_count(self, message: Message) -> Int {
+  range_list(0, @group.size).count(sender => @has(sender, message))
+}
+
 fn Inbox.count(self, message: Message) -> Size { @backers.get(message)?.count else 0 }
+
+// The thresholds count different offices, and not messages.
+pub proof fn Inbox.counts_backers(self, message: Message) {
+  claim @has_quorum(message) == (@backer_count(message) >= @group.quorum())
+  claim @has_honest_backer(message) == (@backer_count(message) > @group.max_faulty())
+}
 
 // Whether so many offices sent this message that one of them must be honest.
 pub fn Inbox.has_honest_backer(self, message: Message) -> Bool {
@@ -62,4 +92,8 @@ pub fn Inbox.has_quorum_of_answers(self, slot: Slot) -> Bool {
 }
 
 // The message that a quorum sent in this slot, if there is one yet.
-pub fn Inbox.settled_on(self, slot: Slot) -> read Message? { @settled.get(slot) }
+pub fn Inbox.settled_on(self, slot: Slot) -> read Message? {
+  claim if result is some(message) { message.slot() == slot and @has_quorum(message) }
+
+  @settled.get(slot)
+}

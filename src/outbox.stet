@@ -4,16 +4,29 @@ import ./message { Message, Slot }
 
 pub type Outbox { said: Map<Slot, Message> = Map() }
 
-pub fn Outbox.new() -> Outbox { Outbox {} }
+pub fn Outbox.new() -> Outbox {
+  claim every message: Message { not result.has(message) }
+
+  Outbox {}
+}
 
 pub fn Outbox.has(self, message: Message) -> Bool {
   @said.get(message.slot()) is some(said) and said == message
+}
+
+pub proof fn Outbox.never_contradicts(self, a: Message, b: Message) {
+  claim if @has(a) and @has(b) and a.slot() == b.slot() { a == b }
 }
 
 pub fn Outbox.has_filled(self, slot: Slot) -> Bool { @said.has(slot) }
 
 // Records a message, unless its slot is filled. Returns whether it did.
 pub fn Outbox.add(edit self, message: Message) -> Bool {
+  claim result == not (old self).has_filled(message.slot())
+  claim every said: Message {
+    @has(said) == ((old self).has(said) or (result and said == message))
+  }
+
   if @has_filled(message.slot()) { return false }
   @said[message.slot()] = message
   true
