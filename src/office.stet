@@ -8,11 +8,18 @@ import ./message { Message, Report }
 import ./outbox { Outbox }
 import ./subset
 import ./vote
+import ./warrant
 
 pub type Office { pub readonly coin: Coin, pub readonly inbox: Inbox, pub readonly outbox: Outbox }
 
 // Returns an office that has filed this report. The caller sends `:report(report)` for it.
 pub fn Office.new(group: Group, coin: Coin, report: Report) -> Office {
+  claim result.coin == coin and result.inbox.group == group
+  claim every message: Message { result.outbox.has(message) == (message == :report(report)) }
+  claim every sender: Int {
+    every message: Message { not result.inbox.has(sender, message) }
+  }
+
   var outbox = Outbox()
   _ = outbox.add(:report(report))
   Office { coin, inbox: Inbox(group), outbox }
@@ -20,6 +27,20 @@ pub fn Office.new(group: Group, coin: Coin, report: Report) -> Office {
 
 pub fn Office.receive(edit self, sender: OfficeId, message: Message) -> List<Message> {
   require sender < @inbox.group.size
+  claim @coin == old @coin and @inbox.group == old @inbox.group
+  claim every other: Int {
+    every heard: Message {
+      if @inbox.has(other, heard) {
+        (old @inbox).has(other, heard) or (other == sender and heard == message)
+      }
+    }
+  }
+
+  // It says only what the protocol allows, records all that it says, and takes nothing back.
+  claim every reply in result { warrant.allows(@inbox, @coin, reply) }
+  claim every said: Message {
+    @outbox.has(said) == ((old @outbox).has(said) or result.has(said))
+  }
 
   if not @inbox.add(sender, message) { return [] }
   var sent = List<Message>()
@@ -32,6 +53,9 @@ pub fn Office.receive(edit self, sender: OfficeId, message: Message) -> List<Mes
 
 // What the rules call for, now that this message is in the inbox. Some of it may be said already.
 fn Office.replies(self, sender: OfficeId, message: Message) -> List<Message> {
+  proved require @inbox.has(sender, message)
+  claim every reply in result { warrant.allows(@inbox, @coin, reply) }
+
   match message {
     :report(version) => [:echo(sender, version)]
     :echo(author, version) => broadcast.answer_echo(@inbox, author, version)

@@ -6,6 +6,7 @@ import ./inbox { Inbox }
 import ./message { Message, Report, Round }
 import ./outbox { Outbox }
 import ./vote
+import ./warrant
 
 // For each office, the version of its report that's included, or none if it's left out.
 pub data Subset { reports: List<Report?> }
@@ -22,8 +23,15 @@ pub fn vote_for(inbox: Inbox, outbox: Outbox, author: OfficeId) -> List<Message>
 // Having just accepted that many isn't enough: offices could each accept a different quorum, and
 // between them vote down too many.
 pub fn vote_against_missing(inbox: Inbox, outbox: Outbox) -> List<Message> {
+  claim every reply in result {
+    reply is :estimate(Round { number: 0, .. }, :no)
+      and warrant.winner_count(inbox) >= inbox.group.quorum()
+  }
+
   var winners = 0
   for author in 0..inbox.group.size {
+    invariant winners <= range_list(0, author).count(earlier => warrant.has_won(inbox, earlier))
+
     if vote.decision(inbox, author) == :yes { winners += 1 }
   }
 

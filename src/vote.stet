@@ -12,6 +12,7 @@ import ./group { OfficeId }
 import ./inbox { Inbox }
 import ./message { Choice, Message, Round }
 import ./outbox { Outbox }
+import ./warrant
 
 // Begins a round with this choice, unless the office has an estimate there already.
 pub fn begin(outbox: Outbox, round: Round, choice: Choice) -> List<Message> {
@@ -21,6 +22,8 @@ pub fn begin(outbox: Outbox, round: Round, choice: Choice) -> List<Message> {
 
 // All that the office may say, given what it has heard in this round.
 pub fn play(inbox: Inbox, outbox: Outbox, coin: Coin, round: Round) -> List<Message> {
+  claim every reply in result { warrant.allows(inbox, coin, reply) }
+
   // A quorum's decisions bring everyone else along, so they don't need us any more.
   if decision(inbox, round.author) is not none { return [] }
 
@@ -46,6 +49,8 @@ fn is_split(inbox: Inbox, round: Round) -> Bool {
 // The coin is only flipped once a quorum has confirmed. By then it's fixed which choice the round
 // can end on, so seeing the coin doesn't help anyone to steer the round away from it.
 fn end_round(inbox: Inbox, outbox: Outbox, coin: Coin, round: Round) -> List<Message> {
+  claim every reply in result { warrant.allows(inbox, coin, reply) }
+
   if not inbox.has_quorum_of_answers(:confirm(round)) { return [] }
 
   next = Round { ..round, number: round.number + 1 }
