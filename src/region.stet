@@ -3,6 +3,7 @@
 // that it can't do is forge an honest office's message.
 import ./coin { Coin }
 import ./group { Group, OfficeId, min_offices }
+import ./history { History }
 import ./message { Message, Report }
 import ./office { Office }
 import ./subset { Subset }
@@ -15,6 +16,11 @@ pub type Region {
   pub readonly members: List<Member>,
   // A faulty member has an Office too, which shows what it would have said if it were honest.
   offices: List<Office>,
+}
+  claim @history().is_sound()
+
+pub spec fn Region.history(self) -> History {
+  History { group: @group, coin: @coin, members: @members, offices: @offices }
 }
 
 // Each office has filed its report, and no message has arrived yet.
@@ -44,7 +50,11 @@ pub fn Region.deliver(
 ) -> List<Message> {
   require @can_send(sender, message), recipient < @group.size
 
-  @offices[recipient].receive(sender, message)
+  spec before = @history()
+  prove before.is_in_order(recipient)
+  replies = @offices[recipient].receive(sender, message)
+  proof history.step_is_sound(before, @history(), recipient, @offices[recipient])
+  replies
 }
 
 // The reports that this office includes, or none if it hasn't finished.
