@@ -6,6 +6,7 @@ import ./inbox { Inbox }
 import ./message { Choice, Message, Report, Round }
 import ./office { Office }
 import ./region { Member }
+import ./subset { Subset }
 import ./warrant
 
 pub spec data History { group: Group, coin: Coin, members: List<Member>, offices: List<Office> }
@@ -101,6 +102,17 @@ pub spec fn History.is_in_order(self, office: Int) -> Bool {
   }
 }
 
+// Whether honest offices have said all that it takes to finish with this subset.
+pub spec fn History.supports(self, subset: Subset) -> Bool {
+  subset.reports.size == @group.size and every author in 0..@group.size {
+    if subset.reports[author] is some(version) {
+      @was_said(:decide(author, :yes)) and @was_said(:ready(author, version))
+    } else {
+      @was_said(:decide(author, :no))
+    }
+  }
+}
+
 pub spec fn History.precedes(self, later: History) -> Bool {
   later.group == @group
     and later.coin == @coin
@@ -110,6 +122,12 @@ pub spec fn History.precedes(self, later: History) -> Bool {
         if @has_said(office, message) { later.has_said(office, message) }
       }
     }
+}
+
+// Each delivery leads to a later history, so any number of them do.
+pub proof fn precedes_is_transitive(a: History, b: History, c: History) {
+  claim a.precedes(a)
+  claim if a.precedes(b) and b.precedes(c) { a.precedes(c) }
 }
 
 // More than f backers include an honest one.

@@ -27,6 +27,7 @@ pub spec fn Region.history(self) -> History {
 pub fn Region.new(coin: Coin, members: [Member]) -> Region {
   require members.size >= min_offices
   require 3 * members.count(member => member.is_faulty) < members.size
+  claim result.members == members
 
   group = Group { size: members.size }
   Region {
@@ -49,6 +50,8 @@ pub fn Region.deliver(
   message: Message,
 ) -> List<Message> {
   require @can_send(sender, message), recipient < @group.size
+  claim (old self).history().precedes(@history())
+  claim every reply in result { @can_send(recipient, reply) }
 
   spec before = @history()
   prove before.is_in_order(recipient)
@@ -60,6 +63,14 @@ pub fn Region.deliver(
 // The reports that this office includes, or none if it hasn't finished.
 pub fn Region.outcome(self, office: OfficeId) -> Subset? {
   require office < @group.size
+  claim if result is some(agreed) { @history().supports(agreed) }
+
+  prove @history().is_in_order(office)
+  prove every message: Message {
+    if @offices[office].inbox.has_quorum(message) { @history().was_said(message) }
+  } by {
+    history.seen_is_real(@history(), @offices[office].inbox, message)
+  }
 
   subset.outcome(@offices[office].inbox)
 }

@@ -13,6 +13,10 @@ pub data Subset { reports: List<Report?> }
 
 pub spec fn Subset.includes(self, office: Int) -> Bool { @reports.get(office) is some(some(_)) }
 
+pub spec fn Subset.included_count(self) -> Int {
+  range_list(0, @reports.size).count(office => @includes(office))
+}
+
 // An office votes for a report as soon as it has accepted a version.
 pub fn vote_for(inbox: Inbox, outbox: Outbox, author: OfficeId) -> List<Message> {
   if broadcast.accepted(inbox, author) is none { return [] }
@@ -47,6 +51,16 @@ pub fn vote_against_missing(inbox: Inbox, outbox: Outbox) -> List<Message> {
 
 // Returns none until every vote has ended, and every report that won has arrived.
 pub fn outcome(inbox: Inbox) -> Subset? {
+  claim if result is some(subset) {
+    subset.reports.size == inbox.group.size and every author in 0..inbox.group.size {
+      if subset.reports[author] is some(version) {
+        inbox.has_quorum(:decide(author, :yes)) and inbox.has_quorum(:ready(author, version))
+      } else {
+        inbox.has_quorum(:decide(author, :no))
+      }
+    }
+  }
+
   var reports = List<Report?>()
   for author in 0..inbox.group.size {
     match try vote.decision(inbox, author) {
