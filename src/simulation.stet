@@ -1,5 +1,6 @@
 // Runs a region's offices on the simulated network, until it's empty.
 import random
+import ./agreement
 import ./coin { Coin }
 import ./faults { Adversary, Player }
 import ./group { OfficeId }
@@ -14,6 +15,15 @@ type Simulation { region: Region, network: Network, adversary: Adversary }
 
 // The same players and seed always give the same run. `watch` sees each message as it arrives.
 pub fn run(players: [Player], seed: Int, watch: fn(Envelope)) -> Run {
+  // The subset that gets printed has enough reports, and the honest ones are as they were filed.
+  claim result.subset.reports.size == players.size
+  claim result.subset.included_count() >= max(3, players.size - (players.size - 1) / 3)
+  claim every author, player in players {
+    if not player.behavior.is_faulty and result.subset.reports[author] is some(version) {
+      version == player.report
+    }
+  }
+
   var simulation = Simulation(players, seed)
   for office, player in players { simulation.post(office, :report(player.report)) }
 
@@ -51,12 +61,27 @@ fn Simulation.post(edit self, sender: OfficeId, take message: Message) {
 }
 
 fn agreed_subset(region: Region) -> Subset {
+  claim result.reports.size == region.members.size
+  claim result.included_count() >= max(3, region.group.size - (region.group.size - 1) / 3)
+  claim every author, member in region.members {
+    if not member.is_faulty and result.reports[author] is some(version) { version == member.report }
+  }
+
   var agreed: Subset? = none
   for office, member in region.members {
     if member.is_faulty { continue }
     outcome =
       region.outcome(office) else panic("an honest office heard everything and didn't finish")
     if agreed is some(earlier) and earlier != outcome { panic("two honest offices disagree") }
+    proof agreement.enough_are_included(region, office)
+    prove every author in 0..region.group.size {
+      if not region.members[author].is_faulty and outcome.reports[author] is some(version) {
+        version == region.members[author].report
+      }
+    } by {
+      agreement.honest_reports_are_intact(region, office, author)
+    }
+
     agreed = outcome
   }
 
