@@ -1,5 +1,5 @@
 // The rules that users rely on, proved for every Region. That covers any number of offices, any
-// order of messages, any coin, and anything that the faulty offices say.
+// order of messages, any seed, and anything that the faulty offices say.
 import ./group { OfficeId }
 import ./history { History, honest_backer }
 import ./message { Choice, Message, Report, Round }
@@ -59,7 +59,6 @@ pub proof fn honest_reports_are_intact(region: Region, office: OfficeId, author:
 
   if region.outcome(office) is some(subset) and subset.reports[author] is some(version) {
     honest_backer(region.history(), :echo(author, version))
-    prove region.history().is_in_order(author)
   }
 }
 
@@ -105,6 +104,7 @@ proof fn confirmed_was_estimated(record: History, round: Round, choice: Choice) 
   require record.is_sound()
   claim if record.has_quorum(:confirm(round, choice)) { record.was_said(:estimate(round, choice)) }
 
+  // An honest office confirmed it, so an honest one picked it, so an honest one estimated it.
   honest_backer(record, :confirm(round, choice))
 }
 
@@ -147,8 +147,9 @@ proof fn locks_agree(record: History, author: OfficeId, yes_at: Size, no_at: Siz
   yes_round = Round { author, number: yes_at }
   no_round = Round { author, number: no_at }
   if record.locks(no_round, :no) {
-    confirmed_was_estimated(record, yes_round, :yes)
+    // Whichever round is later has an estimate that the earlier one's lock rules out.
     confirmed_was_estimated(record, no_round, :no)
+    confirmed_was_estimated(record, yes_round, :yes)
     if yes_at < no_at { lock_holds(record, yes_round, :yes, no_round, :no) }
     if no_at < yes_at { lock_holds(record, no_round, :no, yes_round, :yes) }
   }

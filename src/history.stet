@@ -145,7 +145,6 @@ pub proof fn seen_is_real(history: History, inbox: Inbox, message: Message) {
 
   inbox.counts_backers(message)
   prove inbox.backer_count(message) <= history.support(message)
-  honest_backer(history, message)
 }
 
 proof fn allowed_has_grounds(history: History, inbox: Inbox, message: Message) {
@@ -171,7 +170,6 @@ proof fn grounds_last(history: History, later: History, message: Message) {
   }
 
   prove every said: Message { history.support(said) <= later.support(said) }
-  prove history.winner_count() <= later.winner_count()
 }
 
 // One office hears something that was really sent, and says only what that allows.
@@ -193,11 +191,7 @@ pub proof fn step_is_sound(history: History, later: History, office: Int, after:
 
   claim later.is_sound()
 
-  prove history.precedes(later)
-  prove later.has_few_faults()
-  prove every other in 0..later.group.size { later.is_in_order(other) } by {
-    prove history.is_in_order(other)
-  }
+  prove every other in 0..later.group.size { later.is_in_order(other) }
 
   prove every message: Message {
     if later.was_said(message) { later.has_grounds(message) }

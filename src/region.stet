@@ -54,7 +54,6 @@ pub fn Region.deliver(
   claim every reply in result { @can_send(recipient, reply) }
 
   spec before = @history()
-  prove before.is_in_order(recipient)
   replies = @offices[recipient].receive(sender, message)
   proof history.step_is_sound(before, @history(), recipient, @offices[recipient])
   replies
@@ -65,7 +64,7 @@ pub fn Region.outcome(self, office: OfficeId) -> Subset? {
   require office < @group.size
   claim if result is some(agreed) { @history().supports(agreed) }
 
-  prove @history().is_in_order(office)
+  // Each quorum that this office has seen has an honest member.
   prove every message: Message {
     if @offices[office].inbox.has_quorum(message) { @history().was_said(message) }
   } by {
