@@ -17,7 +17,8 @@ pub fn Group.max_faulty(self) -> Size {
 
 // The most offices that it's safe to wait for, since the faulty ones may never speak.
 pub fn Group.quorum(self) -> Size {
-  claim result >= 3
+  // The honest offices are enough by themselves.
+  claim 3 <= result <= @size - @max_faulty()
 
   // Any two quorums share an honest office.
   claim 2 * result - @size > @max_faulty()
