@@ -21,3 +21,15 @@ These hold while at most f offices are faulty, in whatever order messages arrive
 5. A district with no included report is marked unknown, and never normal.
 6. A district is never called normal if an included report shows that it's dry.
 7. If their messages arrive in the end, all honest offices finish, with no deadline.
+
+## Other rules
+- An office's districts are those that the input gives it figures for, and every office knows them
+  beforehand. A faulty one can't report on any others.
+- Names match exactly, including case. A blank name, one with a control character, a repeated name,
+  an unknown field, a negative figure and a normal of 0 are all refused.
+- An office may have no figures. Its report still counts toward the n - f.
+- An office can be given only one behavior, and only once.
+- An honest office's report may be left out just for being late.
+- Reports and districts are printed in the input's order. Of equally dry figures, the first office's
+  is shown. Percentages are rounded down.
+- A false report has the district's normal where rainfall was below it, and 0 everywhere else.
