@@ -13,12 +13,65 @@ data SurveyFile is Json {
 // `districts` has a position in the survey's list for each figure in the report.
 pub data Filing { name: Text, districts: List<Size>, report: Report }
 
-pub data Survey { districts: List<District>, offices: List<Filing> }
+pub type Survey { pub readonly districts: List<District>, pub readonly offices: List<Filing> }
+  // A district's gauges are exactly the figures that were filed for it.
+  claim gauges_are_filed(@districts, @offices) and filings_are_gauged(@districts, @offices)
+
+spec fn gauges_are_filed(districts: [District], offices: [Filing]) -> Bool {
+  every at, district in districts {
+    every gauge in district.gauges {
+      gauge.office < offices.size and offices[gauge.office].districts.get(gauge.position) == at
+    }
+  }
+}
+
+spec fn filings_are_gauged(districts: [District], offices: [Filing]) -> Bool {
+  every office, filing in offices {
+    every position, at in filing.districts {
+      at < districts.size and districts[at].gauges.has(Gauge { office, position })
+    }
+  }
+}
+
+// Whether the survey has the file's districts and offices in its order, and nothing else.
+spec fn Survey.is_from(self, file: SurveyFile) -> Bool {
+  has_normals(@districts, file.normal_mm)
+    and @offices.size == file.offices.size
+    and every office, entry in file.offices.entry_list() {
+      @offices[office].name == entry.key
+        and has_figures(@offices[office], entry.value, file.normal_mm.keys())
+    }
+}
+
+spec fn has_normals(districts: [District], normals: Map<Text, NormalRainfall>) -> Bool {
+  districts.size == normals.size and every at, entry in normals.entry_list() {
+    districts[at].name == entry.key and districts[at].normal == entry.value
+  }
+}
+
+// Whether the filing has these figures, each under the district that the file names for it.
+spec fn has_figures(filing: Filing, figures: Map<Text, Millimeters>, names: [Text]) -> Bool {
+  filing.districts.size == figures.size
+    and filing.report.figures == figures.values()
+    and every position, entry in figures.entry_list() {
+      names.get(filing.districts[position]) == entry.key
+    }
+}
 
 pub data Invalid { reason: Text }
 
 pub fn Survey.parse(source: [u8]) -> Survey {
+  claim if succeeds {
+    json.decode_strict<SurveyFile>(source) returns file and result.is_from(file)
+  }
+
   file = json.decode_strict<SurveyFile>(source) catch e { fail explain(e) }
+  Survey.from_file(file)
+}
+
+fn Survey.from_file(file: SurveyFile) -> Survey {
+  claim if succeeds { result.is_from(file) }
+
   if file.offices.size < min_offices {
     fail Invalid {
       reason: "it takes {min_offices} offices to outvote a faulty one, and this has {file.offices.size}",
@@ -27,6 +80,8 @@ pub fn Survey.parse(source: [u8]) -> Survey {
 
   var districts = List<District>(), positions = Map<Text, Size>()
   for name, normal in file.normal_mm {
+    invariant every known, at in positions { file.normal_mm.keys().get(at) == known }
+
     check_name(name)
     positions[name] = districts.size
     districts.push(District { name, normal, gauges: [] })
@@ -34,21 +89,48 @@ pub fn Survey.parse(source: [u8]) -> Survey {
 
   var offices = List<Filing>()
   for name, figures in file.offices {
-    check_name(name)
-    var filing = Filing { name, districts: [], report: Report { figures: figures.values() } }
-    for district_name, _ in figures {
-      at = positions.get(district_name) else fail Invalid {
-        reason: "{name} reports on \"{district_name}\", which isn't in normal_mm",
-      }
+    invariant has_normals(districts, file.normal_mm)
+    invariant gauges_are_filed(districts, offices) and filings_are_gauged(districts, offices)
+    invariant every office, filing in offices {
+      has_figures(filing, file.offices.entry_list()[office].value, file.normal_mm.keys())
+    }
 
-      districts[at].gauges.push(Gauge { office: offices.size, position: filing.districts.size })
-      filing.districts.push(at)
+    check_name(name)
+    filing = Filing(name, figures, positions)
+    prove has_figures(filing, figures, file.normal_mm.keys())
+    for position, at in filing.districts {
+      invariant has_normals(districts, file.normal_mm)
+
+      districts[at].gauges.push(Gauge { office: offices.size, position })
     }
 
     offices.push(filing)
   }
 
   Survey { districts, offices }
+}
+
+// `positions` says where each district is in the survey's list.
+fn Filing.new(name: Str, figures: Map<Text, Millimeters>, positions: Map<Text, Size>) -> Filing {
+  claim fails == any district, _ in figures { not positions.has(district) }
+  claim if succeeds {
+    result.name == name
+      and result.report.figures == figures.values()
+      and result.districts.size == figures.size
+      and every position, entry in figures.entry_list() {
+        positions.get(entry.key) == result.districts[position]
+      }
+  }
+
+  var districts = List<Size>()
+  for district, _ in figures {
+    at = positions.get(district)
+      else fail Invalid { reason: "{name} reports on \"{district}\", which isn't in normal_mm" }
+
+    districts.push(at)
+  }
+
+  Filing { name, districts, report: Report { figures: figures.values() } }
 }
 
 // The error's own text hides the names in its path, which are what the user needs.

@@ -44,3 +44,9 @@ test problem {
   `{"normal_mm": {}, "offices": {"N": {}, "E": {}, "S": {}, " ": {}}}`          => `the name " " is blank or has a control character`
   `{"normal_mm": {"A\nB": 1}, "offices": {"N": {}, "E": {}, "S": {}, "W": {}}}` => `the name "A\nB" is blank or has a control character`
 }
+
+test "a repeated name and an unknown field are refused" {
+  expect problem(`{"normal_mm": {"A": 1, "A": 2}, "offices": {}}`) == "normal_mm.A appears twice"
+  expect problem(`{"normal_mm": {}, "offices": {"W": {}, "W": {}}}`) == "offices.W appears twice"
+  expect problem(`{"normal_mm": {}, "offices": {}, "x": 1}`).ends_with("isn't allowed here")
+}
