@@ -1,16 +1,91 @@
 // The text of the bulletin. It depends only on the agreed reports and on what every office knew
 // beforehand, so offices that agree on the reports print the same bulletin.
 import unicode
-import ./district { District, Reading }
+import ./district { District, Gauge, Reading, Status, figure }
 import ./message { Report }
 import ./subset { Subset }
 import ./survey { Filing, Survey }
 
+// The cells of one line. The first is the name of an office or a district.
 type Row = List<Text>
 
+data ReportRows { included: List<Row>, left_out: List<Row> }
+
+data DistrictRows { warnings: List<Row>, normal: List<Row>, uncovered: List<Row> }
+
 pub fn text(survey: Survey, subset: Subset) -> Text {
+  reports = report_rows(survey, subset)
+  districts = district_rows(survey, subset)
+  sections: List<Text> = [
+    section("Agreed reports ({reports.included.size} of {survey.offices.size})", reports.included),
+    section("Reports left out", reports.left_out),
+    section("District warnings", districts.warnings),
+    section("Normal rainfall", districts.normal),
+    section("Uncovered areas", districts.uncovered),
+  ]
+  sections.join("\n")
+}
+
+// Whether an included report has a figure that was filed for this district. This and `is_dry` go by
+// the offices' filings, and not by the gauges that the code follows.
+spec fn is_covered(survey: Survey, subset: Subset, at: Int) -> Bool {
+  any office, filing in survey.offices {
+    any position, filed_for in filing.districts {
+      filed_for == at and figure(subset, Gauge { office, position }) is not none
+    }
+  }
+}
+
+// Whether one of those figures is under 75% of the district's normal.
+spec fn is_dry(survey: Survey, subset: Subset, at: Int) -> Bool {
+  district = survey.districts.get(at) else return false
+  any office, filing in survey.offices {
+    any position, filed_for in filing.districts {
+      filed_for == at
+        and figure(subset, Gauge { office, position }) is some(rainfall)
+        and 4 * rainfall.units < 3 * district.normal.units
+    }
+  }
+}
+
+// Whether there's one row for each of these offices, in order, and no other.
+spec fn lists_offices(rows: [Row], survey: Survey, offices: [Int]) -> Bool {
+  rows.size == offices.size
+    and every i, office in offices { rows[i].get(0) == survey.offices.get(office)?.name }
+}
+
+// The same for districts, each with its status beside its name.
+spec fn lists_districts(rows: [Row], survey: Survey, subset: Subset, districts: [Int]) -> Bool {
+  rows.size == districts.size and every i, at in districts {
+    survey.districts.get(at) is some(district) and shows(rows[i], district, district.status(subset))
+  }
+}
+
+spec fn shows(row: Row, district: District, status: Status) -> Bool {
+  row.size == 3 and row[0] == district.name and match status {
+    :unknown => row[1] == "unknown"
+    :measured(level, _) => row[1] == level.name
+  }
+}
+
+fn report_rows(survey: Survey, subset: Subset) -> ReportRows {
+  spec all = range_list(0, survey.offices.size)
+  claim lists_offices(result.included, survey, all.filter(office => subset.includes(office)))
+  claim lists_offices(result.left_out, survey, all.filter(office => not subset.includes(office)))
+
   var included = List<Row>(), left_out = List<Row>()
   for office, filing in survey.offices {
+    invariant lists_offices(
+      included,
+      survey,
+      range_list(0, office).filter(each => subset.includes(each)),
+    )
+    invariant lists_offices(
+      left_out,
+      survey,
+      range_list(0, office).filter(each => not subset.includes(each)),
+    )
+
     if subset.reports[office] is some(report) {
       included.push([filing.name, figures_text(survey, filing, report)])
     } else {
@@ -18,24 +93,49 @@ pub fn text(survey: Survey, subset: Subset) -> Text {
     }
   }
 
-  var warnings = List<Row>(), normal = List<Row>(), uncovered = List<Row>()
-  for district in survey.districts {
+  ReportRows { included, left_out }
+}
+
+// Whether each of the first `count` districts is listed once, where the agreed figures put it.
+spec fn DistrictRows.sorts(self, survey: Survey, subset: Subset, count: Int) -> Bool {
+  all = range_list(0, count)
+  uncovered = all.filter(at => not is_covered(survey, subset, at))
+  dry = all.filter(at => is_dry(survey, subset, at))
+  rest = all.filter(at => is_covered(survey, subset, at) and not is_dry(survey, subset, at))
+  lists_districts(@uncovered, survey, subset, uncovered)
+    and lists_districts(@warnings, survey, subset, dry)
+    and lists_districts(@normal, survey, subset, rest)
+}
+
+fn district_rows(survey: Survey, subset: Subset) -> DistrictRows {
+  claim result.sorts(survey, subset, survey.districts.size)
+
+  var rows = DistrictRows { warnings: [], normal: [], uncovered: [] }
+  for at, district in survey.districts {
+    invariant rows.sorts(survey, subset, at)
+
+    proof status_follows_the_filings(survey, subset, at)
     match district.status(subset) {
-      :unknown => uncovered.push([district.name, "unknown", why_unknown(survey, district)])
-      :measured(:normal, reading) => normal.push(measured_row(survey, district, "normal", reading))
+      :unknown => rows.uncovered.push([district.name, "unknown", why_unknown(survey, district)])
+      :measured(:normal, reading) =>
+        rows.normal.push(measured_row(survey, district, "normal", reading))
       :measured(level, reading) =>
-        warnings.push(measured_row(survey, district, level.name, reading))
+        rows.warnings.push(measured_row(survey, district, level.name, reading))
     }
   }
 
-  sections: List<Text> = [
-    section("Agreed reports ({included.size} of {survey.offices.size})", included),
-    section("Reports left out", left_out),
-    section("District warnings", warnings),
-    section("Normal rainfall", normal),
-    section("Uncovered areas", uncovered),
-  ]
-  sections.join("\n")
+  rows
+}
+
+// A district is unknown just when no included report has its figure, and normal just when some do
+// and none of those is dry.
+pub proof fn status_follows_the_filings(survey: Survey, subset: Subset, at: Size) {
+  require at < survey.districts.size
+
+  spec status = survey.districts[at].status(subset)
+  claim (status == :unknown) == not is_covered(survey, subset, at)
+  claim (status is :measured(:normal, _))
+    == (is_covered(survey, subset, at) and not is_dry(survey, subset, at))
 }
 
 pub fn figures_text(survey: Survey, filing: Filing, report: Report) -> Text {
