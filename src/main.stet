@@ -30,6 +30,13 @@ Options is cli.Cli {
 
 // Gives each office the behavior that the options ask for.
 fn cast(survey: Survey, options: Options) -> List<Player> {
+  // Each office files the survey's figures, and the faults are few enough for the proofs to apply.
+  claim if succeeds {
+    result.size == survey.offices.size
+      and (every office, player in result { player.report == survey.offices[office].report })
+      and 3 * result.count(player => player.behavior.is_faulty) < result.size
+  }
+
   var players = survey.offices.map(filing => {
     Player { report: filing.report, forgery: survey.forgery(filing), behavior: :prompt }
   })

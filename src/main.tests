@@ -1,5 +1,7 @@
 // These tests run the real main on a simulated machine.
+import random
 import server/scenarios { CommandResult, run_command }
+import ./model { Sample, Station }
 
 const example: Str = embed "../examples/four-offices.json"
 
@@ -56,6 +58,38 @@ test "a conflicting office can't hide a drought that another included report sho
 
     expect false_versions > 0
   })
+}
+
+// Runs the command on a drawn survey, with one office that misbehaves and perhaps one that's slow.
+fn expect_model_bulletin(behavior: Behavior, seed: Int) {
+  var rng = random.new(seed)
+  sample = Sample.draw(edit rng)
+  [odd, slow] = rng.sample(sample.stations, 2) else panic("there are four or more")
+  var command = "survey --seed {seed}"
+  if behavior != :prompt { command.add(" --{behavior.name} {odd.name}") }
+  if rng.chance(0.3) { command.add(" --slow {slow.name}") }
+
+  scenarios.write_file("survey", sample.json())
+  (printed, rest) = run_command(command).stdout.cut_text("Simulation (seed")
+  summary = rest else panic("no bulletin was printed")
+  lines = model.columns_of(printed)
+
+  // The run decides which reports are in, and the liar's version. All else has to follow from that.
+  var agreed = List<Station>()
+  for station in sample.stations {
+    if lines.has(station.name) { continue }
+    is_false = station == odd and behavior.is_faulty and summary.contains("the false one")
+    agreed.push(if is_false { sample.false_report(station) } else { station })
+  }
+
+  expect lines == sample.bulletin(agreed)
+  expect agreed.size >= sample.stations.size - 1
+  expect behavior != :silent or lines.has(odd.name)
+}
+
+test "the bulletin for any survey is a plain model's" (behavior: Behavior, seed: Int)
+    with scenarios {
+  with_tool(() => expect_model_bulletin(behavior, seed))
 }
 
 test "each option reaches its office" with scenarios {

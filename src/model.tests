@@ -1,0 +1,108 @@
+// Drawn surveys, and a plain model of the bulletin for them. It shares no code with the program: it
+// looks figures up by name, and keeps rainfall in tenths of a millimeter.
+import random
+
+pub data Figure { district: Text, tenths: Int }
+
+pub data Station { name: Text, figures: List<Figure> }
+
+pub data Sample { normals: List<Figure>, stations: List<Station> }
+
+// Offices list any of the districts, in any order. Figures are often tied, or beside a threshold.
+pub fn Sample.draw(edit rng: random.Rng) -> Sample {
+  var normals = List<Figure>()
+  names: List<Text> = ["Hill", "hill", "Far Hill", "Vale", "Île", "normal", "unknown"]
+  for district in rng.sample(names, rng.below(names.size + 1)) {
+    normals.push(Figure { district, tenths: rng.between(1, 2000) })
+  }
+
+  var stations = List<Station>()
+  for office in 0..rng.between(4, 6) {
+    var figures = List<Figure>()
+    for normal in rng.sample(normals, rng.below(min(normals.size, 3) + 1)) {
+      tenths = normal.tenths * rng.below(6) / 4 + rng.between(-1, 1)
+      figures.push(Figure { ..normal, tenths: max(tenths, 0) })
+    }
+
+    stations.push(Station { name: "Office{office}", figures })
+  }
+
+  rng.shuffle(edit stations)
+  Sample { normals, stations }
+}
+
+fn Figure.mm(self) -> Text { "{@tenths / 10}.{@tenths % 10}" }
+
+fn object(members: [Text]) -> Text { "\{{members.join(", ")}}" }
+
+fn figures_json(figures: [Figure]) -> Text {
+  object(figures.map(figure => "\"{figure.district}\": {figure.mm()}"))
+}
+
+pub fn Sample.json(self) -> Text {
+  offices = @stations.map(station => "\"{station.name}\": {figures_json(station.figures)}")
+  "\{\"normal_mm\": {figures_json(@normals)}, \"offices\": {object(offices)}}"
+}
+
+// The report that this office files when it lies.
+pub fn Sample.false_report(self, station: Station) -> Station {
+  figures = station.figures.map(figure => {
+    normal = @normals.first_where(each => each.district == figure.district) else panic("it's drawn")
+    Figure { ..figure, tenths: if figure.tenths < normal.tenths { normal.tenths } else { 0 } }
+  })
+
+  Station { ..station, figures }
+}
+
+// The bulletin's lines if these are the agreed reports, with "|" between the columns.
+pub fn Sample.bulletin(self, agreed: [Station]) -> List<Text> {
+  reports = agreed.map(station => {
+    figures = station.figures.map(figure => "{figure.district} {figure.mm()} mm")
+    "{station.name}|{if figures.is_empty() { "no figures" } else { figures.join(", ") }}"
+  })
+
+  left_out = @stations
+    .map(station => station.name)
+    .filter(name => { not agreed.any(station => station.name == name) })
+
+  rows = @normals.map(normal => @district_row(normal, agreed))
+  uncovered = rows.filter(row => row.contains("|unknown|"))
+  normal = rows.filter(row => row.contains("|normal|"))
+  section("Agreed reports ({agreed.size} of {@stations.size})", reports)
+    + section("Reports left out", left_out)
+    + section("District warnings", rows.filter(row => not (uncovered.has(row) or normal.has(row))))
+    + section("Normal rainfall", normal)
+    + section("Uncovered areas", uncovered)
+}
+
+fn Station.figure_for(self, district: Str) -> read Figure? {
+  @figures.first_where(figure => figure.district == district)
+}
+
+fn Sample.district_row(self, normal: Figure, agreed: [Station]) -> Text {
+  name = normal.district
+  sources = @stations.filter(station => station.figure_for(name) is not none)
+  if sources.is_empty() { return "{name}|unknown|no office measures it" }
+
+  readings = agreed.filter_map(station => (copy try station.figure_for(name), copy station.name))
+  (driest, source) = readings.min_by(reading => reading.0.tenths)
+    else return "{name}|unknown|no agreed figure from {sources.map(each => each.name).join(" or ")}"
+
+  level = ["emergency", "warning", "watch", "normal"][min(4 * driest.tenths / normal.tenths, 3)]
+  "{name}|{level}|{driest.mm()} mm, {100 * driest.tenths / normal.tenths}% of normal, from {source}"
+}
+
+fn section(title: Str, rows: [Text]) -> List<Text> {
+  var lines: List<Text> = [title]
+  if rows.is_empty() { lines.push("none") }
+  lines.extend(rows)
+  lines.push("")
+  lines
+}
+
+// Printed lines in the model's form.
+pub fn columns_of(printed: Str) -> List<Text> {
+  printed.lines().map(line => {
+    line.split_text("  ").map(cell => cell.trim()).filter(cell => not cell.is_empty()).join("|")
+  })
+}
