@@ -27,6 +27,8 @@ These hold while at most f offices are faulty, in whatever order messages arrive
   beforehand. A faulty one can't report on any others.
 - Names match exactly, including case. A blank name, one with a control character, a repeated name,
   an unknown field, a negative figure and a normal of 0 are all refused.
+- So are two districts, or two offices, whose names differ only in the amount or kind of spacing, in
+  invisible characters or in how an accent is encoded, since a reader couldn't tell their lines apart.
 - An office may have no figures. Its report still counts toward the n - f.
 - An office can be given only one behavior, and only once.
 - An honest office's report may be left out just for being late.

@@ -78,11 +78,13 @@ fn Survey.from_file(file: SurveyFile) -> Survey {
     }
   }
 
+  check_names(file.normal_mm.keys())
+  check_names(file.offices.keys())
+
   var districts = List<District>(), positions = Map<Text, Size>()
   for name, normal in file.normal_mm {
     invariant every known, at in positions { file.normal_mm.keys().get(at) == known }
 
-    check_name(name)
     positions[name] = districts.size
     districts.push(District { name, normal, gauges: [] })
   }
@@ -95,7 +97,6 @@ fn Survey.from_file(file: SurveyFile) -> Survey {
       has_figures(filing, file.offices.entry_list()[office].value, file.normal_mm.keys())
     }
 
-    check_name(name)
     filing = Filing(name, figures, positions)
     prove has_figures(filing, figures, file.normal_mm.keys())
     for position, at in filing.districts {
@@ -144,11 +145,32 @@ fn explain(problem: json.Error) -> Invalid {
   }
 }
 
-// A name with a line break in it could pass for a line of the bulletin.
-fn check_name(name: Str) {
-  if unicode.trim(name).is_empty() or name.chars.any(c => c.is_unsafe_to_print()) {
-    fail Invalid { reason: "the name {json.quote(name)} is blank or has a control character" }
+// A name with a line break in it could pass for a line of the bulletin, and of two districts that
+// look alike, the normal one could be taken for the unknown one.
+fn check_names(names: [Text]) {
+  var by_look = Map<Text, Text>()
+  for name in names {
+    look = as_seen(name)
+    if look.is_empty() or name.chars.any(c => c.is_unsafe_to_print()) {
+      fail Invalid { reason: "the name {json.quote(name)} is blank or has a control character" }
+    }
+
+    if by_look.get(look) is some(twin) {
+      fail Invalid { reason: "the name {json.quote(name)} would look like {json.quote(twin)}" }
+    }
+
+    by_look[look] = name
   }
+}
+
+// A name without its invisible characters and extra spaces, and with accents written one way.
+fn as_seen(name: Str) -> Text {
+  var visible = ""
+  for c in name.chars {
+    if not unicode.is_default_ignorable(c) { visible.push_char(c) }
+  }
+
+  unicode.nfc(unicode.words(visible).join(" "))
 }
 
 pub fn Survey.find_office(self, name: Str) -> OfficeId? {

@@ -50,3 +50,30 @@ test "a repeated name and an unknown field are refused" {
   expect problem(`{"normal_mm": {}, "offices": {"W": {}, "W": {}}}`) == "offices.W appears twice"
   expect problem(`{"normal_mm": {}, "offices": {}, "x": 1}`).ends_with("isn't allowed here")
 }
+
+fn problem_with_districts(first: Str, second: Str) -> Text {
+  problem(
+    `{"offices": {"N": {}, "E": {}, "S": {}, "W": {}}, "normal_mm": {"`
+      + "{first}\": 1, \"{second}\": 2}}"
+  )
+}
+
+// Otherwise a district that's unknown could seem to be listed under "Normal rainfall".
+test "names that would be printed alike are refused" {
+  twin =
+    each("Côte Sud ", " Côte Sud", "Côte  Sud", `Côte\u00a0Sud`, `Cô\u200bte Sud`, `Co\u0302te Sud`)
+  expect problem_with_districts("Côte Sud", twin).ends_with(`would look like "Côte Sud"`)
+  expect problem(`{"normal_mm": {}, "offices": {"N": {}, "E": {}, "S": {}, "N ": {}}}`)
+    == `the name "N " would look like "N"`
+}
+
+test "a name that would be printed as nothing is blank" {
+  expect problem_with_districts("A", each(`\u200b`, `\u2060 \ufeff`)).contains("is blank")
+}
+
+test "names that differ in print are accepted, and an office may share a district's" {
+  expect problem_with_districts(
+    "Côte Sud",
+    each("côte sud", "Cote Sud", "CôteSud", "N", `A\u200cB`),
+  ) == "none"
+}
