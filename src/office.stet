@@ -2,6 +2,7 @@
 // and returns the messages to send to every office.
 import ./broadcast
 import ./coin { Coin }
+import ./duty
 import ./group { Group, OfficeId }
 import ./inbox { Inbox }
 import ./message { Message, Report }
@@ -12,9 +13,12 @@ import ./warrant
 
 pub type Office { pub readonly coin: Coin, pub readonly inbox: Inbox, pub readonly outbox: Outbox }
 
+// Whether it has said all that the protocol asks of it so far.
+pub spec fn Office.is_up_to_date(self) -> Bool { duty.is_done(@inbox, @outbox, @coin) }
+
 // Returns an office that has filed this report. The caller sends `:report(report)` for it.
 pub fn Office.new(group: Group, coin: Coin, report: Report) -> Office {
-  claim result.coin == coin and result.inbox.group == group
+  claim result.coin == coin and result.inbox.group == group and result.is_up_to_date()
   claim every message: Message { result.outbox.has(message) == (message == :report(report)) }
   claim every sender: Int {
     every message: Message { not result.inbox.has(sender, message) }
@@ -42,10 +46,31 @@ pub fn Office.receive(edit self, sender: OfficeId, message: Message) -> List<Mes
     @outbox.has(said) == ((old @outbox).has(said) or result.has(said))
   }
 
+  // It ignores only a sender's second answer, forgets nothing, and leaves nothing unsaid.
+  claim @inbox.has(sender, message) or any first: Message {
+    first.slot() == message.slot() and (old @inbox).has(sender, first)
+  }
+
+  claim every other: Int {
+    every heard: Message {
+      if (old @inbox).has(other, heard) { @inbox.has(other, heard) }
+    }
+  }
+
+  claim if (old self).is_up_to_date() { @is_up_to_date() }
+
+  spec before = self
   if not @inbox.add(sender, message) { return [] }
   var sent = List<Message>()
-  for reply in @replies(sender, message) {
+  replies = @replies(sender, message)
+  for at, reply in replies {
+    invariant duty.records(before.outbox, @outbox, replies[..at])
+
     if @outbox.add(reply) { sent.push(reply) }
+  }
+
+  prove if before.is_up_to_date() { @is_up_to_date() } by {
+    duty.stays_done(before.inbox, before.outbox, @inbox, @outbox, @coin, sender, message)
   }
 
   sent
@@ -55,6 +80,11 @@ pub fn Office.receive(edit self, sender: OfficeId, message: Message) -> List<Mes
 fn Office.replies(self, sender: OfficeId, message: Message) -> List<Message> {
   proved require @inbox.has(sender, message)
   claim every reply in result { warrant.allows(@inbox, @coin, reply) }
+  claim every later: Outbox {
+    if duty.records(@outbox, later, result) {
+      duty.has_answered(@inbox, later, @coin, sender, message)
+    }
+  }
 
   match message {
     :report(version) => [:echo(sender, version)]

@@ -1,6 +1,7 @@
 // Agreement on a common subset (Ben-Or, Kelmer and Rabin, 1994), which joins each report's
 // broadcast to the vote on it.
 import ./broadcast
+import ./duty
 import ./group { OfficeId }
 import ./inbox { Inbox }
 import ./message { Message, Report, Round }
@@ -32,9 +33,14 @@ pub fn vote_against_missing(inbox: Inbox, outbox: Outbox) -> List<Message> {
       and warrant.winner_count(inbox) >= inbox.group.quorum()
   }
 
+  claim every later: Outbox {
+    if duty.records(outbox, later, result) { duty.has_voted_on_the_rest(inbox, later) }
+  }
+
   var winners = 0
   for author in 0..inbox.group.size {
     invariant winners <= range_list(0, author).count(earlier => warrant.has_won(inbox, earlier))
+    invariant winners == range_list(0, author).count(earlier => duty.knows_it_won(inbox, earlier))
 
     if vote.decision(inbox, author) == :yes { winners += 1 }
   }
@@ -43,6 +49,11 @@ pub fn vote_against_missing(inbox: Inbox, outbox: Outbox) -> List<Message> {
 
   var votes = List<Message>()
   for author in 0..inbox.group.size {
+    invariant every earlier in 0..author {
+      duty.has_begun(outbox, Round { author: earlier, number: 0 })
+        or votes.has(:estimate(Round { author: earlier, number: 0 }, :no))
+    }
+
     votes.append(vote.begin(outbox, Round { author, number: 0 }, :no))
   }
 

@@ -8,6 +8,7 @@
 //
 // There's no current round. An office goes on answering in earlier ones, for those who are behind.
 import ./coin { Coin }
+import ./duty
 import ./group { OfficeId }
 import ./inbox { Inbox }
 import ./message { Choice, Message, Round }
@@ -23,6 +24,9 @@ pub fn begin(outbox: Outbox, round: Round, choice: Choice) -> List<Message> {
 // All that the office may say, given what it has heard in this round.
 pub fn play(inbox: Inbox, outbox: Outbox, coin: Coin, round: Round) -> List<Message> {
   claim every reply in result { warrant.allows(inbox, coin, reply) }
+  claim every later: Outbox {
+    if duty.records(outbox, later, result) { duty.is_done_in_round(inbox, later, coin, round) }
+  }
 
   // A quorum's decisions bring everyone else along, so they don't need us any more.
   if decision(inbox, round.author) is not none { return [] }
