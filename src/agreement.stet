@@ -82,7 +82,7 @@ pub proof fn winners_are_included(region: Region, office: OfficeId, author: Offi
 }
 
 // Two quorums share an honest office, which fills a slot only once.
-proof fn quorums_agree(record: History, a: Message, b: Message) {
+pub proof fn quorums_agree(record: History, a: Message, b: Message) {
   require record.is_sound(), record.has_quorum(a), record.has_quorum(b), a.slot() == b.slot()
   claim a == b
 

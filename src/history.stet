@@ -1,5 +1,5 @@
 // The invariant of a whole region, for proofs: all that an honest office has heard was really sent,
-// and all that one has said has grounds in what the others said.
+// all that one has said has grounds in what the others said, and none has left anything unsaid.
 import ./coin { Coin }
 import ./group { Group }
 import ./inbox { Inbox }
@@ -17,6 +17,10 @@ pub spec fn History.is_honest(self, office: Int) -> Bool {
 
 pub spec fn History.has_said(self, office: Int, message: Message) -> Bool {
   @is_honest(office) and office < @offices.size and @offices[office].outbox.has(message)
+}
+
+pub spec fn History.has_heard(self, office: Int, sender: Int, message: Message) -> Bool {
+  @offices.get(office) is some(own) and own.inbox.has(sender, message)
 }
 
 // Whether some honest office has said this.
@@ -97,8 +101,8 @@ pub spec fn History.is_sound(self) -> Bool {
 
 pub spec fn History.is_in_order(self, office: Int) -> Bool {
   own = @offices.get(office) else return false
-  own.coin == @coin and @explains(own.inbox) and every version: Report {
-    if @has_said(office, :report(version)) { @members.get(office)?.report == version }
+  own.coin == @coin and @explains(own.inbox) and own.is_up_to_date() and every version: Report {
+    own.outbox.has(:report(version)) == (@members.get(office)?.report == version)
   }
 }
 
@@ -180,7 +184,7 @@ pub proof fn step_is_sound(history: History, later: History, office: Int, after:
     offices: history.offices.with_item_at(office, after),
   })
 
-  require after.coin == history.coin, history.explains(after.inbox)
+  require after.coin == history.coin, history.explains(after.inbox), after.is_up_to_date()
   require every message: Message {
     if history.offices[office].outbox.has(message) {
       after.outbox.has(message)

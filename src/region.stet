@@ -28,6 +28,11 @@ pub fn Region.new(coin: Coin, members: [Member]) -> Region {
   require members.size >= min_offices
   require 3 * members.count(member => member.is_faulty) < members.size
   claim result.members == members
+  claim every office: Int {
+    every message: Message {
+      if result.history().has_said(office, message) { message == :report(members[office].report) }
+    }
+  }
 
   group = Group { size: members.size }
   Region {
@@ -52,6 +57,26 @@ pub fn Region.deliver(
   require @can_send(sender, message), recipient < @group.size
   claim (old self).history().precedes(@history())
   claim every reply in result { @can_send(recipient, reply) }
+
+  // So a network that carries every report and every reply leaves no honest message unheard.
+  claim if @history().is_honest(sender) { @history().has_heard(recipient, sender, message) }
+  claim every office: Int {
+    every said: Message {
+      if @history().has_said(office, said) {
+        (old self).history().has_said(office, said) or (office == recipient and result.has(said))
+      }
+    }
+  }
+
+  claim every office: Int {
+    every other: Int {
+      every heard: Message {
+        if (old self).history().has_heard(office, other, heard) {
+          @history().has_heard(office, other, heard)
+        }
+      }
+    }
+  }
 
   spec before = @history()
   replies = @offices[recipient].receive(sender, message)

@@ -1,0 +1,147 @@
+// Proofs that the offices can't get stuck, for any number of offices, any order of messages, any
+// seed, and anything that the faulty offices say or hold back.
+import ./agreement { quorums_agree }
+import ./duty
+import ./group { OfficeId }
+import ./history { History }
+import ./message { Message, Report, Slot }
+
+// Whether every honest office that said this has been heard by all of the honest ones.
+pub spec fn has_arrived(record: History, message: Message) -> Bool {
+  every recipient in 0..record.group.size {
+    every sender in 0..record.group.size {
+      if record.is_honest(recipient) and record.has_said(sender, message) {
+        record.has_heard(recipient, sender, message)
+      }
+    }
+  }
+}
+
+// Whether no message between honest offices is still on its way.
+pub spec fn is_quiet(record: History) -> Bool {
+  every message: Message { has_arrived(record, message) }
+}
+
+pub spec fn all_said(record: History, message: Message) -> Bool {
+  every office in 0..record.group.size { record.backs(office, message) }
+}
+
+pub spec fn all_filled(record: History, slot: Slot) -> Bool {
+  every office, own in record.offices {
+    if record.is_honest(office) { own.outbox.has_filled(slot) }
+  }
+}
+
+pub spec fn all_see_backer(record: History, message: Message) -> Bool {
+  every office, own in record.offices {
+    if record.is_honest(office) { own.inbox.has_honest_backer(message) }
+  }
+}
+
+pub spec fn all_see_quorum(record: History, message: Message) -> Bool {
+  every office, own in record.offices {
+    if record.is_honest(office) { own.inbox.has_quorum(message) }
+  }
+}
+
+pub spec fn all_settled(record: History, slot: Slot) -> Bool {
+  every office, own in record.offices {
+    if record.is_honest(office) { own.inbox.settled_on(slot) is not none }
+  }
+}
+
+pub spec fn honest_support(record: History, message: Message) -> Int {
+  range_list(0, record.group.size).count(office => record.has_said(office, message))
+}
+
+pub spec fn honest_count(record: History) -> Int {
+  range_list(0, record.group.size).count(office => record.is_honest(office))
+}
+
+// A quorum has more than f honest offices in it, and the honest offices are a quorum.
+pub proof fn is_heard(record: History, message: Message) {
+  require record.is_sound(), has_arrived(record, message)
+  claim if record.has_quorum(message)
+      or honest_support(record, message) > record.group.max_faulty() {
+    all_see_backer(record, message)
+  }
+
+  claim if all_said(record, message) {
+    all_see_quorum(record, message) and all_settled(record, message.slot())
+  }
+
+  spec faults = range_list(0, record.group.size).count(office => not record.is_honest(office))
+  prove record.support(message) == honest_support(record, message) + faults
+  prove if all_said(record, message) { record.support(message) == record.group.size }
+  prove every office, own in record.offices {
+    if record.is_honest(office) {
+      (if honest_support(record, message) > record.group.max_faulty() {
+        own.inbox.has_honest_backer(message)
+      })
+        and (if honest_support(record, message) >= record.group.quorum() {
+          own.inbox.has_quorum(message)
+        })
+    }
+  } by {
+    prove record.is_in_order(office)
+    own.inbox.counts_backers(message)
+    prove honest_support(record, message) <= own.inbox.backer_count(message)
+  }
+}
+
+// If every honest office has filled a slot, and none with anything else, they all said this.
+pub proof fn is_unanimous(record: History, message: Message) {
+  require record.is_sound(), all_filled(record, message.slot())
+  require every other: Message {
+    if other.slot() == message.slot() and record.was_said(other) { other == message }
+  }
+
+  claim all_said(record, message)
+}
+
+// A version that a quorum has vouched for is accepted everywhere, even if its author is faulty.
+proof fn version_reaches_all(record: History, author: OfficeId, version: Report) {
+  require record.is_sound(), is_quiet(record)
+  require record.has_quorum(:ready(author, version)) or all_said(record, :echo(author, version))
+  claim all_settled(record, :ready(author))
+
+  ready = Message.ready(author, version)
+  is_heard(record, ready)
+  is_heard(record, :echo(author, version))
+  history.honest_backer(record, ready)
+  prove record.has_quorum(:echo(author, version))
+  prove every office, own in record.offices {
+    if record.is_honest(office) { own.outbox.has_filled(:ready(author)) }
+  } by {
+    prove record.is_in_order(office)
+    prove duty.is_done_for_report(own.inbox, own.outbox, author)
+  }
+
+  prove every other: Report {
+    if record.was_said(:ready(author, other)) { other == version }
+  } by {
+    quorums_agree(record, :echo(author, version), :echo(author, other))
+  }
+
+  is_unanimous(record, ready)
+}
+
+// Every honest office accepts every honest office's report.
+pub proof fn honest_report_reaches_all(record: History, author: OfficeId) {
+  require record.is_sound(), is_quiet(record), record.is_honest(author)
+  claim all_settled(record, :ready(author))
+
+  filed = record.members[author].report
+  prove record.is_in_order(author)
+  prove has_arrived(record, :report(filed))
+  prove every office, own in record.offices {
+    if record.is_honest(office) { own.outbox.has_filled(:echo(author)) }
+  } by {
+    prove record.is_in_order(office)
+    prove own.inbox.has(author, :report(filed))
+    prove duty.is_done_for_report(own.inbox, own.outbox, author)
+  }
+
+  is_unanimous(record, :echo(author, filed))
+  version_reaches_all(record, author, filed)
+}
