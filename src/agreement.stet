@@ -155,7 +155,7 @@ proof fn locks_agree(record: History, author: OfficeId, yes_at: Size, no_at: Siz
   }
 }
 
-proof fn decisions_agree(record: History, author: OfficeId) {
+pub proof fn decisions_agree(record: History, author: OfficeId) {
   require record.is_sound()
   claim not (record.was_said(:decide(author, :yes)) and record.was_said(:decide(author, :no)))
 

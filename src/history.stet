@@ -61,9 +61,11 @@ pub spec fn History.has_grounds(self, message: Message) -> Bool {
     :echo(author, version) => @backs(author, :report(version))
     :ready(author, version) => @has_quorum(:echo(author, version))
     :estimate(round, choice) => @can_begin(round, choice)
-    :pick(round, choice) => @was_said(:estimate(round, choice))
+    :pick(round, choice) =>
+      @has_quorum(:estimate(round, choice)) and @was_said(:estimate(round, choice))
     :confirm(round, some(choice)) => @was_said(:pick(round, choice))
-    :confirm(_, none) => true
+    :confirm(round, none) =>
+      @has_quorum(:estimate(round, :yes)) and @has_quorum(:estimate(round, :no))
     :decide(author, choice) => any number: Size { @locks(Round { author, number }, choice) }
   }
 }

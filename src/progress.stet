@@ -54,10 +54,6 @@ pub spec fn honest_support(record: History, message: Message) -> Int {
   range_list(0, record.group.size).count(office => record.has_said(office, message))
 }
 
-pub spec fn honest_count(record: History) -> Int {
-  range_list(0, record.group.size).count(office => record.is_honest(office))
-}
-
 // A quorum has more than f honest offices in it, and the honest offices are a quorum.
 pub proof fn is_heard(record: History, message: Message) {
   require record.is_sound(), has_arrived(record, message)
