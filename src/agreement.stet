@@ -100,7 +100,7 @@ proof fn versions_agree(record: History, author: OfficeId, a: Report, b: Report)
   quorums_agree(record, :echo(author, a), :echo(author, b))
 }
 
-proof fn confirmed_was_estimated(record: History, round: Round, choice: Choice) {
+pub proof fn confirmed_was_estimated(record: History, round: Round, choice: Choice) {
   require record.is_sound()
   claim if record.has_quorum(:confirm(round, choice)) { record.was_said(:estimate(round, choice)) }
 
@@ -109,7 +109,7 @@ proof fn confirmed_was_estimated(record: History, round: Round, choice: Choice) 
 }
 
 // A choice can't appear in a later round unless an honest office began the vote with it.
-proof fn estimate_goes_back(record: History, round: Round, choice: Choice) {
+pub proof fn estimate_goes_back(record: History, round: Round, choice: Choice) {
   require record.is_sound(), record.was_said(:estimate(round, choice))
   claim record.was_said(:estimate(Round { ..round, number: 0 }, choice))
   decreases round.number
@@ -170,7 +170,7 @@ pub proof fn decisions_agree(record: History, author: OfficeId) {
   }
 }
 
-proof fn loss_needs_winners(record: History, author: OfficeId) {
+pub proof fn loss_needs_winners(record: History, author: OfficeId) {
   require record.is_sound(), record.was_said(:decide(author, :no))
   claim record.winner_count() >= record.group.quorum()
 

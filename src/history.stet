@@ -71,7 +71,12 @@ pub spec fn History.has_grounds(self, message: Message) -> Bool {
 }
 
 pub spec fn History.can_begin(self, round: Round, choice: Choice) -> Bool {
-  if round.number == 0 { return choice == :yes or @winner_count() >= @group.quorum() }
+  if round.number == 0 {
+    return match choice {
+      :yes => any version: Report { @has_quorum(:ready(round.author, version)) }
+      :no => @winner_count() >= @group.quorum()
+    }
+  }
 
   before = Round { ..round, number: round.number - 1 }
   @has_quorum(:confirm(before, choice))
@@ -117,6 +122,12 @@ pub spec fn History.supports(self, subset: Subset) -> Bool {
       @was_said(:decide(author, :no))
     }
   }
+}
+
+// Whether this office knows how every vote ended, and has every report that won.
+pub spec fn History.has_finished(self, office: Int) -> Bool {
+  @offices.get(office) is some(own)
+    and every author in 0..@group.size { subset.is_resolved(own.inbox, author) }
 }
 
 pub spec fn History.precedes(self, later: History) -> Bool {

@@ -4,7 +4,28 @@ import ./agreement { quorums_agree }
 import ./duty
 import ./group { OfficeId }
 import ./history { History }
-import ./message { Message, Report, Slot }
+import ./message { Message, Report, Round, Slot }
+import ./region { Region }
+import ./rounds
+import ./subset
+
+// Once no message between honest offices is on its way, they have all finished. So nobody ever
+// waits for a faulty office, or for a message that no honest one will send.
+pub proof fn offices_finish(region: Region, office: OfficeId) {
+  require region.history().is_honest(office), is_quiet(region.history())
+  claim region.outcome(office) is not none
+
+  record = region.history()
+  inbox = record.offices[office].inbox
+  prove record.is_in_order(office)
+  prove every author in 0..record.group.size { subset.is_resolved(inbox, author) } by {
+    every_vote_ends(record, author)
+    if duty.knows_it_won(inbox, author) {
+      history.seen_is_real(record, inbox, :decide(author, :yes))
+      winner_reaches_all(record, author)
+    }
+  }
+}
 
 // Whether every honest office that said this has been heard by all of the honest ones.
 pub spec fn has_arrived(record: History, message: Message) -> Bool {
@@ -140,4 +161,98 @@ pub proof fn honest_report_reaches_all(record: History, author: OfficeId) {
 
   is_unanimous(record, :echo(author, filed))
   version_reaches_all(record, author, filed)
+}
+
+// A report only wins if an honest office accepted it, and then they all do.
+proof fn winner_reaches_all(record: History, author: OfficeId) {
+  require record.is_sound(), is_quiet(record), record.has_won(author)
+  claim all_settled(record, :ready(author))
+
+  prove every number: Size {
+    if record.locks(Round { author, number }, :yes) {
+      record.was_said(:estimate(Round { author, number: 0 }, :yes))
+    }
+  } by {
+    agreement.confirmed_was_estimated(record, Round { author, number }, :yes)
+    agreement.estimate_goes_back(record, Round { author, number }, :yes)
+  }
+
+  prove record.can_begin(Round { author, number: 0 }, :yes)
+  prove every version: Report {
+    if record.has_quorum(:ready(author, version)) { all_settled(record, :ready(author)) }
+  } by {
+    version_reaches_all(record, author, version)
+  }
+}
+
+// The vote on an honest office's report ends, and so does one that any honest office has seen won.
+proof fn accepted_vote_ends(record: History, author: OfficeId, office: OfficeId) {
+  require record.is_sound(), is_quiet(record), record.is_honest(office)
+  require record.is_honest(author) or record.has_won(author)
+  claim duty.knows_it_won(record.offices[office].inbox, author)
+    or (not record.has_won(author) and record.winner_count() >= record.group.quorum())
+
+  if record.is_honest(author) {
+    honest_report_reaches_all(record, author)
+  } else {
+    winner_reaches_all(record, author)
+  }
+
+  prove every each, own in record.offices {
+    duty.is_done_for_report(own.inbox, own.outbox, author)
+  } by {
+    prove record.is_in_order(each)
+  }
+
+  rounds.vote_ends(record, Round { author, number: 0 })
+  inbox = record.offices[office].inbox
+  prove record.is_in_order(office)
+  if inbox.settled_on(:decide(author)) is some(:decide(_, :no)) {
+    history.seen_is_real(record, inbox, :decide(author, :no))
+    agreement.loss_needs_winners(record, author)
+    agreement.decisions_agree(record, author)
+  }
+}
+
+// Either every honest office's report wins, or one loses, which takes a quorum of other winners.
+proof fn enough_win(record: History, office: OfficeId) {
+  require record.is_sound(), is_quiet(record), record.is_honest(office)
+  claim duty.known_winners(record.offices[office].inbox) >= record.group.quorum()
+
+  inbox = record.offices[office].inbox
+  prove record.is_in_order(office)
+  if record.winner_count() >= record.group.quorum() {
+    prove every author in 0..record.group.size {
+      if record.has_won(author) { duty.knows_it_won(inbox, author) }
+    } by {
+      accepted_vote_ends(record, author, office)
+    }
+
+    prove record.winner_count() <= duty.known_winners(inbox)
+  } else {
+    prove every author in 0..record.group.size {
+      if record.is_honest(author) { duty.knows_it_won(inbox, author) }
+    } by {
+      accepted_vote_ends(record, author, office)
+    }
+
+    prove duty.known_winners(inbox)
+        + range_list(0, record.group.size).count(each => not record.is_honest(each))
+      >= record.group.size
+  }
+}
+
+// So every honest office votes on every report, even one that never came.
+proof fn every_vote_ends(record: History, author: OfficeId) {
+  require record.is_sound(), is_quiet(record), author < record.group.size
+  claim all_settled(record, :decide(author))
+
+  prove every office, own in record.offices {
+    if record.is_honest(office) { duty.has_begun(own.outbox, Round { author, number: 0 }) }
+  } by {
+    prove record.is_in_order(office)
+    enough_win(record, office)
+  }
+
+  rounds.vote_ends(record, Round { author, number: 0 })
 }

@@ -88,6 +88,7 @@ pub fn Region.deliver(
 pub fn Region.outcome(self, office: OfficeId) -> Subset? {
   require office < @group.size
   claim if result is some(agreed) { @history().supports(agreed) }
+  claim if @history().has_finished(office) { result is not none }
 
   // Each quorum that this office has seen has an honest member.
   prove every message: Message {

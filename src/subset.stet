@@ -60,6 +60,11 @@ pub fn vote_against_missing(inbox: Inbox, outbox: Outbox) -> List<Message> {
   votes
 }
 
+pub spec fn is_resolved(inbox: Inbox, author: OfficeId) -> Bool {
+  duty.has_decision(inbox, author)
+    and if duty.knows_it_won(inbox, author) { inbox.settled_on(:ready(author)) is not none }
+}
+
 // Returns none until every vote has ended, and every report that won has arrived.
 pub fn outcome(inbox: Inbox) -> Subset? {
   claim if result is some(subset) {
@@ -71,6 +76,8 @@ pub fn outcome(inbox: Inbox) -> Subset? {
       }
     }
   }
+
+  claim if every author in 0..inbox.group.size { is_resolved(inbox, author) } { result is not none }
 
   var reports = List<Report?>()
   for author in 0..inbox.group.size {
