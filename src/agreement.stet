@@ -140,7 +140,7 @@ proof fn lock_holds(record: History, locked: Round, choice: Choice, round: Round
   }
 }
 
-proof fn locks_agree(record: History, author: OfficeId, yes_at: Size, no_at: Size) {
+pub proof fn locks_agree(record: History, author: OfficeId, yes_at: Size, no_at: Size) {
   require record.is_sound(), record.locks(Round { author, number: yes_at }, :yes)
   claim not record.locks(Round { author, number: no_at }, :no)
 

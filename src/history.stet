@@ -63,7 +63,8 @@ pub spec fn History.has_grounds(self, message: Message) -> Bool {
     :estimate(round, choice) => @can_begin(round, choice)
     :pick(round, choice) =>
       @has_quorum(:estimate(round, choice)) and @was_said(:estimate(round, choice))
-    :confirm(round, some(choice)) => @was_said(:pick(round, choice))
+    :confirm(round, some(choice)) =>
+      @has_quorum(:pick(round, choice)) and @was_said(:pick(round, choice))
     :confirm(round, none) =>
       @has_quorum(:estimate(round, :yes)) and @has_quorum(:estimate(round, :no))
     :decide(author, choice) => any number: Size { @locks(Round { author, number }, choice) }

@@ -30,11 +30,16 @@ pub spec fn may_begin(inbox: Inbox, coin: Coin, round: Round, choice: Choice) ->
 
   before = Round { ..round, number: round.number - 1 }
   inbox.has_quorum(:confirm(before, choice))
-    or (saw_both(inbox, before) and coin.flip(before) == choice)
+    or (saw_both(inbox, before) and coin_shows(inbox, coin, before, choice))
 }
 
 pub spec fn may_decide(inbox: Inbox, coin: Coin, round: Round, choice: Choice) -> Bool {
-  inbox.has_quorum(:confirm(round, choice)) and coin.flip(round) == choice
+  inbox.has_quorum(:confirm(round, choice)) and coin_shows(inbox, coin, round, choice)
+}
+
+// An office may act on a round's coin only once a quorum has confirmed something in that round.
+pub spec fn coin_shows(inbox: Inbox, coin: Coin, round: Round, choice: Choice) -> Bool {
+  inbox.has_quorum_of_answers(:confirm(round)) and coin.flip(round) == choice
 }
 
 pub spec fn saw_both(inbox: Inbox, round: Round) -> Bool {

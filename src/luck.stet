@@ -1,0 +1,158 @@
+// What the coin has to do for a vote to end, and why no network can stop that without predicting
+// it.
+//
+// Call a flip lucky if no quorum ever confirms the other side in its round. One side is sure to be
+// lucky before any honest office acts on the coin, so a fair coin is lucky at least half the time.
+// After a lucky flip, the vote ends in the next round whose coin shows the same side, or sooner.
+import ./agreement
+import ./duty
+import ./group { OfficeId }
+import ./history { History }
+import ./message { Choice, Message, Round }
+import ./progress { all_settled, has_arrived }
+import ./region { Region }
+import ./rounds { all_began, is_open, round_has_arrived }
+
+spec fn is_lucky(record: History, round: Round) -> Bool {
+  every choice: Choice {
+    if record.has_quorum(:confirm(round, choice)) { choice == record.coin.flip(round) }
+  }
+}
+
+// Once an office has heard enough to flip a round's coin, no two ways of going on from there can
+// have a quorum confirm different choices. `warrant.allows` lets no office use the coin any sooner.
+pub proof fn round_is_bound_before_its_flip(
+  now: Region,
+  a: Region,
+  b: Region,
+  office: OfficeId,
+  round: Round,
+) {
+  require now.history().precedes(a.history()), now.history().precedes(b.history())
+  require office < now.group.size,
+    now.history().offices[office].inbox.has_quorum_of_answers(:confirm(round))
+  claim not (a.history().has_quorum(:confirm(round, :yes))
+    and b.history().has_quorum(:confirm(round, :no)))
+
+  if a.history().has_quorum(:confirm(round, :yes))
+      and b.history().has_quorum(:confirm(round, :no)) {
+    was_said_by_then(now.history(), a.history(), office, :confirm(round, :yes))
+    was_said_by_then(now.history(), b.history(), office, :confirm(round, :no))
+    agreement.quorums_agree(now.history(), :pick(round, :yes), :pick(round, :no))
+  }
+}
+
+// A vote that every honest office has begun is over, once the messages have arrived for the rounds
+// up to one whose coin repeats a lucky flip. Later rounds and other votes needn't have.
+pub proof fn luck_ends_the_vote(region: Region, lucky: Round, last: Round) {
+  spec record = region.history()
+
+  require lucky.author == last.author, lucky.number < last.number
+  require is_lucky(record, lucky), region.coin.flip(last) == region.coin.flip(lucky)
+  require all_began(record, Round { ..last, number: 0 }), have_arrived_up_to(record, last)
+  require every choice: Choice { has_arrived(record, :decide(last.author, choice)) }
+
+  claim all_settled(record, :decide(last.author))
+
+  rounds.is_open_or_over(record, last.author)
+  if is_open(record, last.author) {
+    side = record.coin.flip(last)
+    other: Choice = if side == :yes { :no } else { :yes }
+    all_reach(record, last)
+    luck_holds(record, lucky, last, other)
+    history.honest_backer(record, :estimate(last, other))
+    rounds.all_confirm_alike(record, last, side, other)
+    all_decide(record, last)
+  }
+}
+
+spec fn have_arrived_up_to(record: History, last: Round) -> Bool {
+  every round: Round {
+    if round.author == last.author and round.number <= last.number {
+      round_has_arrived(record, round)
+    }
+  }
+}
+
+// A later quorum shares an honest office with those that had answered already.
+proof fn was_said_by_then(now: History, later: History, office: OfficeId, message: Message) {
+  require now.is_sound(), later.is_sound(), now.precedes(later), later.has_quorum(message)
+  require office < now.group.size, now.offices[office].inbox.has_quorum_of_answers(message.slot())
+  claim now.was_said(message)
+
+  inbox = now.offices[office].inbox
+  offices = range_list(0, now.group.size)
+  prove now.is_in_order(office)
+  inbox.counts_answers(message.slot())
+  prove inbox.answer_count(message.slot()) + later.support(message)
+    <= now.group.size
+      + offices.count(each => inbox.has_answer(each, message.slot()) and later.backs(each, message))
+  prove any each in offices {
+    inbox.has_answer(each, message.slot()) and later.has_said(each, message)
+  }
+}
+
+// After a lucky flip, no honest office estimates the other side again.
+proof fn luck_holds(record: History, lucky: Round, round: Round, other: Choice) {
+  require record.is_sound(), is_lucky(record, lucky), other != record.coin.flip(lucky)
+  require round.author == lucky.author, round.number > lucky.number
+  claim not record.was_said(:estimate(round, other))
+  decreases round.number
+
+  before = Round { ..round, number: round.number - 1 }
+  if before != lucky {
+    luck_holds(record, lucky, before, other)
+    agreement.confirmed_was_estimated(record, before, other)
+  }
+}
+
+proof fn all_reach(record: History, round: Round) {
+  require record.is_sound(), is_open(record, round.author), have_arrived_up_to(record, round)
+  require all_began(record, Round { ..round, number: 0 })
+  claim all_began(record, round)
+  decreases round.number
+
+  if round.number > 0 {
+    before = Round { ..round, number: round.number - 1 }
+    all_reach(record, before)
+    prove every office, own in record.offices {
+      if record.is_honest(office) { duty.has_begun(own.outbox, round) }
+    } by {
+      rounds.round_ends(record, before, office)
+    }
+  }
+}
+
+// When every honest office confirms the coin's side, they all decide on it.
+proof fn all_decide(record: History, round: Round) {
+  spec side = record.coin.flip(round)
+
+  require rounds.is_in_play(record, round), progress.all_said(record, :confirm(round, side))
+  require has_arrived(record, :decide(round.author, side))
+
+  claim all_settled(record, :decide(round.author))
+
+  rounds.all_play(record, round)
+  prove every office, own in record.offices {
+    if record.is_honest(office) { own.outbox.has_filled(:decide(round.author)) }
+  } by {
+    rounds.settles_alike(record, :confirm(round, side), office)
+    rounds.answers_are_heard(record, round, office)
+  }
+
+  prove record.locks(round, side)
+  prove every other: Round {
+    if other.author == round.author and record.locks(other, record.coin.flip(other)) {
+      record.coin.flip(other) == side
+    }
+  } by {
+    if side == :yes {
+      agreement.locks_agree(record, round.author, round.number, other.number)
+    } else if record.coin.flip(other) == :yes {
+      agreement.locks_agree(record, round.author, other.number, round.number)
+    }
+  }
+
+  progress.is_unanimous(record, :decide(round.author, side))
+  progress.is_heard(record, :decide(round.author, side))
+}
