@@ -1,6 +1,8 @@
 // These tests run the real main on a simulated machine.
 import random
 import server/scenarios { CommandResult, run_command }
+import ./coin { Coin }
+import ./message { Round }
 import ./model { Sample, Station }
 
 const example: Str = embed "../examples/four-offices.json"
@@ -111,6 +113,34 @@ test "a trace has a line for each message, shows the lies, and changes nothing e
     expect trace.contains("North -> East: report North: Highveld 31.5 mm, Riverbend 102.0 mm\n")
     expect trace.contains("East -> South: estimate North, round 0: yes\n")
     expect trace.contains(": echo North: Highveld 90.0 mm, Riverbend 120.0 mm\n")
+  })
+}
+
+// About one seed in 300 splits a round. These were found by a search of the traces, so a change to
+// the network or the faults will need new ones.
+table SplitRun    | fault: Str           | seed: Int | author: Str | is_included: Bool {
+  honest_in       | ""                   | 1058      | "South"     | true
+  honest_out      | ""                   | 1156      | "South"     | false
+  conflicting_in  | "--conflicting West" | 627       | "West"      | true
+  conflicting_out | "--conflicting West" | 1056      | "East"      | false
+  erratic_in      | "--erratic West"     | 4458      | "South"     | true
+  erratic_out     | "--erratic West"     | 724       | "South"     | false
+}
+
+test "when every honest office sees a split, the coin decides what's in the bulletin"
+    with scenarios {
+  with_tool(() => {
+    split = each(SplitRun.all)
+    output = run_command("in --trace --seed {split.seed} {split.fault}").stdout
+    names = ["North", "East", "South", "West"]
+    for name in names.filter(name => not split.fault.contains(name)) {
+      expect output.contains("{name} -> North: confirm {split.author}, round 0: split\n")
+    }
+
+    author = names.find(split.author) else panic("it's in the example")
+    side = Coin { seed: split.seed }.flip(Round { author, number: 0 })
+    expect split.is_included == (side == :yes)
+    expect output.contains("left out\n  {if split.is_included { "none" } else { split.author }}\n")
   })
 }
 

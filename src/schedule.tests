@@ -19,15 +19,20 @@ pub type Tactic =
 // A network that knows the coin could keep a vote open for ever, so this one gives up.
 const defied_rounds = 5
 
-// `target` is the author whose vote is attacked, and `victims` are f of the honest offices.
+// `target` is the author whose vote is attacked, and `victims` are some of the honest offices.
 pub data Schedule { tactic: Tactic, target: OfficeId, victims: List<OfficeId>, cuts: List<Bool> }
 
 pub fn Schedule.draw(edit rng: random.Rng, tactic: Tactic, region: Region) -> Schedule {
   size = region.group.size
+  honest = honest_offices(region)
+  f = region.group.max_faulty()
+
+  // If there are enough honest offices, those on each side of a split don't need a liar's help.
+  count = if tactic == :split_start and honest.size >= 2 * f + 2 { f + 1 } else { f }
   Schedule {
     tactic,
     target: rng.below(size),
-    victims: rng.sample(honest_offices(region), region.group.max_faulty()),
+    victims: rng.sample(honest, count),
     cuts: List.filled_by(size * size, _ => rng.chance(0.3)),
   }
 }

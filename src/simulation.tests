@@ -1,5 +1,7 @@
 import ./faults { Behavior }
 import ./helpers { forgery_of, report_of }
+import ./message { Report, Round }
+import ./schedule { Letter, Schedule, Tactic, was_split }
 
 fn players_with(behaviors: [Behavior]) -> List<Player> {
   List.filled_by(behaviors.size, i => Player {
@@ -15,7 +17,10 @@ fn run_with(behaviors: [Behavior], seed: Int) -> Subset {
 
 // `run` itself panics unless every honest office finishes with the same subset.
 fn expect_sound_run(behaviors: [Behavior], seed: Int) {
-  reports = run_with(behaviors, seed).reports
+  expect_sound(behaviors, run_with(behaviors, seed).reports)
+}
+
+fn expect_sound(behaviors: [Behavior], reports: [Report?]) {
   expect reports.size == behaviors.size
   expect 3 * reports.count(report => report is not none) > 2 * behaviors.size
   for office, report in reports {
@@ -30,15 +35,79 @@ fn expect_sound_run(behaviors: [Behavior], seed: Int) {
 
 type Behaviors = List<Behavior> where 4 <= it.size <= 8
 
-test "any mix of offices agrees on enough reports" (behaviors: Behaviors, seed: Int) {
-  // Any faults beyond those that the group tolerates become slow offices.
+// Any faults beyond those that the group tolerates become slow offices.
+fn within_tolerance(behaviors: [Behavior]) -> List<Behavior> {
   var tolerated = copy behaviors, faults = 0
   for edit behavior in tolerated {
     if behavior.is_faulty { faults += 1 }
     if behavior.is_faulty and 3 * faults >= behaviors.size { behavior = :slow }
   }
 
-  expect_sound_run(tolerated, seed)
+  tolerated
+}
+
+test "any mix of offices agrees on enough reports" (behaviors: Behaviors, seed: Int) {
+  expect_sound_run(within_tolerance(behaviors), seed)
+}
+
+// The command's network seldom splits a round. So this runs the command's faults with a hostile
+// schedule in front of that network, checks the result, and returns whether the target's vote
+// split.
+fn splits_under(tactic: Tactic, behaviors: [Behavior], seed: Int) -> Bool {
+  var simulation = Simulation(players_with(behaviors), seed), rng = random.new(seed)
+  hostile = Schedule.draw(edit rng, tactic, simulation.region)
+  for office in 0..behaviors.size { simulation.post(office, :report(report_of(office))) }
+
+  var held = List<Envelope>()
+  loop {
+    while simulation.network.next() is some(envelope) {
+      if is_held(hostile, simulation, envelope) {
+        held.push(envelope)
+      } else {
+        simulation.deliver(envelope)
+      }
+    }
+
+    // Nothing else is on its way, so one of these has to go, even if the schedule would keep it.
+    if held.is_empty() { break }
+    at = held.find_where(envelope => not is_held(hostile, simulation, envelope))
+      else rng.below(held.size)
+    simulation.deliver(held.swap_remove(at))
+  }
+
+  expect_sound(behaviors, agreed_subset(simulation.region).reports)
+  was_split(simulation.region, Round { author: hostile.target, number: 0 })
+}
+
+fn is_held(hostile: Schedule, simulation: Simulation, envelope: Envelope) -> Bool {
+  letter = Letter {
+    sender: envelope.sender,
+    recipient: envelope.recipient,
+    message: envelope.message.value,
+  }
+
+  hostile.holds(simulation.region, letter)
+}
+
+test "any mix of offices agrees under a hostile schedule" (
+  behaviors: Behaviors,
+  tactic: Tactic,
+  seed: Int,
+) {
+  _ = splits_under(tactic, within_tolerance(behaviors), seed)
+}
+
+test "each of the command's behaviors meets split rounds" {
+  behavior = each(Behavior.all)
+  var splits = 0
+  for seed in 0..40 {
+    // Of four offices with one silent, every quorum needs all the rest, so no vote can split.
+    var behaviors = List.filled(if behavior == :silent { 7 } else { 4 }, Behavior.prompt)
+    behaviors[seed % 4] = behavior
+    if splits_under(:split_start, behaviors, seed) { splits += 1 }
+  }
+
+  expect splits >= 8
 }
 
 test "each behavior, in each of four places, beside a slow office or not" {
