@@ -60,7 +60,6 @@ pub proof fn luck_ends_the_vote(region: Region, lucky: Round, last: Round) {
     other: Choice = if side == :yes { :no } else { :yes }
     all_reach(record, last)
     luck_holds(record, lucky, last, other)
-    history.honest_backer(record, :estimate(last, other))
     rounds.all_confirm_alike(record, last, side, other)
     all_decide(record, last)
   }

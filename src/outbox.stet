@@ -22,7 +22,6 @@ pub proof fn Outbox.never_contradicts(self, a: Message, b: Message) {
 pub fn Outbox.has_filled(self, slot: Slot) -> Bool {
   claim result == any message: Message { message.slot() == slot and @has(message) }
 
-  prove if @said.get(slot) is some(message) { @has(message) }
   @said.has(slot)
 }
 

@@ -17,7 +17,6 @@ pub proof fn offices_finish(region: Region, office: OfficeId) {
 
   record = region.history()
   inbox = record.offices[office].inbox
-  prove record.is_in_order(office)
   prove every author in 0..record.group.size { subset.is_resolved(inbox, author) } by {
     every_vote_ends(record, author)
     if duty.knows_it_won(inbox, author) {
@@ -126,12 +125,10 @@ proof fn version_reaches_all(record: History, author: OfficeId, version: Report)
   is_heard(record, ready)
   is_heard(record, :echo(author, version))
   history.honest_backer(record, ready)
-  prove record.has_quorum(:echo(author, version))
+
+  // Everyone vouches for some version, and no other has a quorum of echoes.
   prove every office, own in record.offices {
     if record.is_honest(office) { own.outbox.has_filled(:ready(author)) }
-  } by {
-    prove record.is_in_order(office)
-    prove duty.is_done_for_report(own.inbox, own.outbox, author)
   }
 
   prove every other: Report {
@@ -150,13 +147,8 @@ pub proof fn honest_report_reaches_all(record: History, author: OfficeId) {
 
   filed = record.members[author].report
   prove record.is_in_order(author)
-  prove has_arrived(record, :report(filed))
   prove every office, own in record.offices {
     if record.is_honest(office) { own.outbox.has_filled(:echo(author)) }
-  } by {
-    prove record.is_in_order(office)
-    prove own.inbox.has(author, :report(filed))
-    prove duty.is_done_for_report(own.inbox, own.outbox, author)
   }
 
   is_unanimous(record, :echo(author, filed))
@@ -177,7 +169,6 @@ proof fn winner_reaches_all(record: History, author: OfficeId) {
     agreement.estimate_goes_back(record, Round { author, number }, :yes)
   }
 
-  prove record.can_begin(Round { author, number: 0 }, :yes)
   prove every version: Report {
     if record.has_quorum(:ready(author, version)) { all_settled(record, :ready(author)) }
   } by {
@@ -206,7 +197,6 @@ proof fn accepted_vote_ends(record: History, author: OfficeId, office: OfficeId)
 
   rounds.vote_ends(record, Round { author, number: 0 })
   inbox = record.offices[office].inbox
-  prove record.is_in_order(office)
   if inbox.settled_on(:decide(author)) is some(:decide(_, :no)) {
     history.seen_is_real(record, inbox, :decide(author, :no))
     agreement.loss_needs_winners(record, author)
@@ -220,16 +210,14 @@ proof fn enough_win(record: History, office: OfficeId) {
   claim duty.known_winners(record.offices[office].inbox) >= record.group.quorum()
 
   inbox = record.offices[office].inbox
-  prove record.is_in_order(office)
   if record.winner_count() >= record.group.quorum() {
     prove every author in 0..record.group.size {
       if record.has_won(author) { duty.knows_it_won(inbox, author) }
     } by {
       accepted_vote_ends(record, author, office)
     }
-
-    prove record.winner_count() <= duty.known_winners(inbox)
   } else {
+    // Without a quorum of winners nothing can lose, so every honest office's report has won.
     prove every author in 0..record.group.size {
       if record.is_honest(author) { duty.knows_it_won(inbox, author) }
     } by {
@@ -250,7 +238,6 @@ proof fn every_vote_ends(record: History, author: OfficeId) {
   prove every office, own in record.offices {
     if record.is_honest(office) { duty.has_begun(own.outbox, Round { author, number: 0 }) }
   } by {
-    prove record.is_in_order(office)
     enough_win(record, office)
   }
 

@@ -40,8 +40,6 @@ pub proof fn all_play(record: History, round: Round) {
   claim every own in record.offices {
     duty.is_done_in_round(own.inbox, own.outbox, record.coin, round)
   }
-
-  prove every office in 0..record.group.size { record.is_in_order(office) }
 }
 
 // An estimate that more than f honest offices gave is passed on by the rest.
@@ -88,10 +86,11 @@ pub proof fn all_confirm_alike(record: History, round: Round, choice: Choice, ot
 
   all_play(record, round)
   all_pick(record, round)
+
+  // Nobody has grounds to pick the other choice, or so to confirm it or a split.
   prove not record.was_said(:pick(round, other))
   is_unanimous(record, :pick(round, choice))
   is_heard(record, :pick(round, choice))
-  prove not record.was_said(:confirm(round, other)) and not record.was_said(:confirm(round, none))
   is_unanimous(record, :confirm(round, choice))
 }
 
@@ -127,11 +126,9 @@ pub proof fn settles_alike(record: History, message: Message, office: OfficeId) 
   claim record.offices[office].inbox.settled_on(message.slot()) == message
 
   inbox = record.offices[office].inbox
-  prove record.is_in_order(office)
   is_heard(record, message)
   if inbox.settled_on(message.slot()) is some(settled) {
     history.seen_is_real(record, inbox, settled)
-    history.seen_is_real(record, inbox, message)
     quorums_agree(record, settled, message)
   }
 }

@@ -91,14 +91,12 @@ fn Survey.from_file(file: SurveyFile) -> Survey {
 
   var offices = List<Filing>()
   for name, figures in file.offices {
-    invariant has_normals(districts, file.normal_mm)
     invariant gauges_are_filed(districts, offices) and filings_are_gauged(districts, offices)
     invariant every office, filing in offices {
       has_figures(filing, file.offices.entry_list()[office].value, file.normal_mm.keys())
     }
 
     filing = Filing(name, figures, positions)
-    prove has_figures(filing, figures, file.normal_mm.keys())
     for position, at in filing.districts {
       invariant has_normals(districts, file.normal_mm)
 
