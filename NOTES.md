@@ -11,6 +11,9 @@
 - **Should one office be enough to call a district normal?** It is, for its own districts. Agreement
   makes everyone use the same figures, and can't make them true, so a faulty office whose report is
   the only one included for a district decides that district's level.
+- **May the network know the coin?** Rule 7 takes it that it doesn't. The simulated coin follows from
+  the seed, and a network that worked it out could, with one faulty office, keep a vote going for as
+  long as it liked. The other rules hold even then.
 
 ## Rules that must always hold
 These hold while at most f offices are faulty, in whatever order messages arrive.

@@ -66,21 +66,47 @@ repetition or loss of messages, and whatever the faulty offices say (src/agreeme
 - No honest office votes against a report until n - f reports have won their votes, and a report
   that has won is included by every office that finishes.
 
-They assume that nobody can forge an honest office's message, which is checked on every delivery.
+The offices can't get stuck, with the same faults (src/progress.stet, src/luck.stet):
+- Once no message between honest offices is still on its way, every honest office has finished.
+  Nobody waits for a faulty office, or for a message that no honest one will send.
+- Before an honest office may act on a round's coin, one side is already sure to be lucky, meaning
+  that no quorum will ever confirm the other in that round.
+- After a lucky flip, a vote that every honest office has begun is over by the next round whose coin
+  shows the same side, once the messages up to that round and the decisions have arrived.
 
-For any set of agreed reports (src/district.stet):
-- A district with no included report is unknown. So is one whose included reports lack its figure,
-  and no other.
-- Any other district gets the level of its driest agreed figure, so it's never normal if one of
-  them is below 75%.
+That stops short of "they always finish", since an unlucky coin can prolong a vote for any number of
+rounds. All of these assume that nobody can forge an honest office's message, which is checked on
+every delivery.
+
+From the input to the bulletin's rows, for any agreed reports (src/survey.stet, src/district.stet,
+src/bulletin.stet):
+- If the input is accepted, each office files the figures that its JSON gives, and a district is
+  judged by exactly those that were filed under its name.
+- Each office has one row, under the agreed reports if it's included, and otherwise those left out.
+- Each district has one row, with its name and its level, in the input's order.
+- A district that no included report has a figure for is among the uncovered areas, marked unknown,
+  and no other is.
+- Any other district gets the level of its driest agreed figure. It's among the warnings if one of
+  them is below 75%, and otherwise under normal rainfall.
+
+## What's checked on every run
+
+The command prints no bulletin unless every honest office finished, all with the same reports. That
+covers a simulator that lost a message.
 
 ## What's only tested
 
-- That every honest office finishes once its messages arrive. Tests try this against random lies
-  and hostile schedules, and the command checks it on every run. It depends on the coin's luck, and
-  on a network that doesn't use the seed to predict the coin.
-- Reading the input, including which figures belong to which district, and printing the bulletin.
+- That the votes do run out. It takes a fair coin, and a network that doesn't use the seed to
+  predict it. Tests play random lies from any f offices against seven hostile schedules. One of
+  those does predict the coin, and tries to keep a vote split for its first five rounds.
+- Turning the rows into text: the titles, the columns, and the figures, percentages and sources that
+  are shown. The whole bulletin is compared with a plain model's, on drawn surveys.
+- Which inputs are accepted and which refused, the options, the trace and the closing summary.
 - The simulated network, faults and coin.
+
+A run of the command says little about the coin, since with the example, about one seed in 100 or
+fewer splits a round. So tests also run its faults behind the hostile schedules, and keep six seeds
+in which the coin decides the bulletin, such as `--seed 1156`.
 
 Agreement doesn't make figures true: a liar's report may be included, in the same false version
 everywhere. And an office keeps what it hears, so on a real network, one that sent junk without end
@@ -93,5 +119,7 @@ would have to be rate limited.
 | office, broadcast, vote, subset | The rules that an office follows |
 | group, message, inbox, outbox, coin | What those rules work with |
 | region, network, faults, simulation | The offices together, on the simulated network |
-| warrant, history, agreement | The protocol's conditions, its invariant, and the proofs |
+| warrant, duty, history | What an office may say, what it must, and the region's invariant |
+| agreement | The proofs that offices agree |
+| progress, rounds, luck | The proofs that they can't get stuck |
 | survey, district, bulletin, transcript, main | The command |

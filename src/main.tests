@@ -116,8 +116,8 @@ test "a trace has a line for each message, shows the lies, and changes nothing e
   })
 }
 
-// About one seed in 300 splits a round. These were found by a search of the traces, so a change to
-// the network or the faults will need new ones.
+// Few seeds split a round. These were found by a search of the traces, so a change to the network
+// or the faults will need new ones.
 table SplitRun    | fault: Str           | seed: Int | author: Str | is_included: Bool {
   honest_in       | ""                   | 1058      | "South"     | true
   honest_out      | ""                   | 1156      | "South"     | false
