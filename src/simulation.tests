@@ -1,6 +1,6 @@
 import ./faults { Behavior }
 import ./helpers { forgery_of, report_of }
-import ./message { Report, Round }
+import ./message { Choice, Report, Round }
 import ./schedule { Letter, Schedule, Tactic, was_split }
 
 fn players_with(behaviors: [Behavior]) -> List<Player> {
@@ -149,4 +149,23 @@ fn arrivals(seed: Int) -> List<(Int, Int, Int)> {
 test "a seed repeats its run, and another gives a different one" {
   expect arrivals(7) == arrivals(7) and arrivals(7) != arrivals(8)
   expect arrivals(7).map(arrival => arrival.0).is_sorted()
+}
+
+test "a long first delay doesn't give away the first flip" {
+  var sides = Set<Choice>()
+  for seed in 0..100 {
+    var simulation = Simulation(players_with([:prompt, :prompt, :prompt, :prompt]), seed)
+    if next_delay(edit simulation.network) > 32 {
+      sides.add(simulation.region.coin.flip(Round { author: 0, number: 0 }))
+    }
+  }
+
+  expect sides.size == 2
+}
+
+// How long one message takes to cross this network, which has no other on its way.
+fn next_delay(edit network: Network, now: Int = 0) -> Int {
+  network.send(0, 0, Frozen.of(Message.decide(0, :yes)))
+  envelope = network.next() else panic("one was just sent")
+  envelope.tick - now
 }
