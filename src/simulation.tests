@@ -169,3 +169,35 @@ fn next_delay(edit network: Network, now: Int = 0) -> Int {
   envelope = network.next() else panic("one was just sent")
   envelope.tick - now
 }
+
+// Whether each of a run's first delays is long, and each of its first erratic messages doubled.
+fn first_draws(edit simulation: Simulation) -> List<Bool> {
+  var draws = List<Bool>(), now = 0
+  for _ in 0..8 {
+    delay = next_delay(edit simulation.network, now)
+    now += delay
+    draws.push(delay > 16)
+    draws.push(simulation.adversary.tell(3, 0, Frozen.of(Message.decide(0, :yes))).size == 2)
+  }
+
+  draws
+}
+
+test "no early delay or lie predicts an early flip in any vote" {
+  var matches = Map<(Round, Int), Int>()
+  for seed in 0..2000 {
+    var simulation = Simulation(players_with([:prompt, :prompt, :prompt, :erratic]), seed)
+    for at, draw in first_draws(edit simulation) {
+      for author in 0..4 {
+        for number in 0..4 {
+          round = Round { author, number }
+          is_yes = simulation.region.coin.flip(round) == :yes
+          matches.get_or_insert((round, at), 0) += if draw == is_yes { 1 } else { 0 }
+        }
+      }
+    }
+  }
+
+  // A fair coin matches anything unrelated half the time. This allows five standard deviations.
+  for _, count in matches { expect 888 <= count <= 1112 }
+}
