@@ -36,7 +36,7 @@ prints
       Far Ridge  unknown  no agreed figure from West
 
     Simulation (seed 1)
-      All 3 honest offices agreed. 380 messages were sent.
+      All 3 honest offices agreed. 372 messages were sent.
       West was silent.
 
 | Option | What it does |
@@ -106,7 +106,7 @@ covers a simulator that lost a message.
 
 A run of the command says little about the coin, since with the example, about one seed in 100 or
 fewer splits a round. So tests also run its faults behind the hostile schedules, and keep six seeds
-in which the coin decides the bulletin, such as `--seed 1156`.
+in which the coin decides the bulletin, such as `--seed 54`.
 
 Agreement doesn't make figures true: a liar's report may be included, in the same false version
 everywhere. And an office keeps what it hears, so on a real network, one that sent junk without end

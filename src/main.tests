@@ -37,7 +37,7 @@ test "a silent office's report is left out, and the district that only it measur
           Far Ridge  unknown  no agreed figure from West
 
         Simulation (seed 1)
-          All 3 honest offices agreed. 380 messages were sent.
+          All 3 honest offices agreed. 372 messages were sent.
           West was silent.
 
         """,
@@ -119,12 +119,12 @@ test "a trace has a line for each message, shows the lies, and changes nothing e
 // Few seeds split a round. These were found by a search of the traces, so a change to the network
 // or the faults will need new ones.
 table SplitRun    | fault: Str           | seed: Int | author: Str | is_included: Bool {
-  honest_in       | ""                   | 1058      | "South"     | true
-  honest_out      | ""                   | 1156      | "South"     | false
+  honest_in       | ""                   | 989       | "East"      | true
+  honest_out      | ""                   | 54        | "South"     | false
   conflicting_in  | "--conflicting West" | 627       | "West"      | true
-  conflicting_out | "--conflicting West" | 1056      | "East"      | false
-  erratic_in      | "--erratic West"     | 4458      | "South"     | true
-  erratic_out     | "--erratic West"     | 724       | "South"     | false
+  conflicting_out | "--conflicting West" | 79        | "West"      | false
+  erratic_in      | "--erratic West"     | 127       | "West"      | true
+  erratic_out     | "--erratic West"     | 366       | "East"      | false
 }
 
 test "when every honest office sees a split, the coin decides what's in the bulletin"

@@ -40,7 +40,9 @@ pub fn run(players: [Player], seed: Int, watch: fn(Envelope)) -> Run {
 fn Simulation.new(players: [Player], seed: Int) -> Simulation {
   members =
     players.map(player => Member { report: player.report, is_faulty: player.behavior.is_faulty })
-  var seeds = random.new(seed)
+
+  // The coin has the seed's streams from 0 up, and the delays and lies mustn't follow its flips.
+  var seeds = random.stream(seed, -1)
   Simulation {
     region: Region(Coin { seed }, members),
     network: Network(random.new(seeds.next()), players.map(player => player.behavior == :slow)),

@@ -100,14 +100,14 @@ test "any mix of offices agrees under a hostile schedule" (
 test "each of the command's behaviors meets split rounds" {
   behavior = each(Behavior.all)
   var splits = 0
-  for seed in 0..40 {
+  for seed in 0..200 {
     // Of four offices with one silent, every quorum needs all the rest, so no vote can split.
     var behaviors = List.filled(if behavior == :silent { 7 } else { 4 }, Behavior.prompt)
     behaviors[seed % 4] = behavior
     if splits_under(:split_start, behaviors, seed) { splits += 1 }
   }
 
-  expect splits >= 8
+  expect splits >= 40
 }
 
 test "each behavior, in each of four places, beside a slow office or not" {
