@@ -77,3 +77,8 @@ test "names that differ in print are accepted, and an office may share a distric
     each("côte sud", "Cote Sud", "CôteSud", "N", `A\u200cB`),
   ) == "none"
 }
+
+test "a blank that Unicode doesn't call a space can't tell two names apart, or be a name" {
+  twin = each(`Far Ridge\u2800`, `Far\uffa0Ridge`, `Far Ridge\ufff9`, `\u2800`)
+  expect problem_with_districts("Far Ridge", twin).starts_with("the name ")
+}
