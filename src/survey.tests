@@ -1,3 +1,5 @@
+import server/account
+
 // A survey with districts A and B, in which the first office files these figures.
 fn survey_with(figures: Str) -> Survey {
   others = `"E": {"A": 9}, "S": {}, "W": {}`
@@ -81,4 +83,27 @@ test "names that differ in print are accepted, and an office may share a distric
 test "a blank that Unicode doesn't call a space can't tell two names apart, or be a name" {
   twin = each(`Far Ridge\u2800`, `Far\uffa0Ridge`, `Far Ridge\ufff9`, `\u2800`)
   expect problem_with_districts("Far Ridge", twin).starts_with("the name ")
+}
+
+fn are_accepted(names: [Text]) -> Bool {
+  check_names(names) catch _ { return false }
+  true
+}
+
+// A library that the program doesn't use says which characters are invisible.
+test "no invisible character tells two names apart, or is a name" {
+  var missed = List<Text>()
+  for code in 0..=0x10ffff {
+    c = Char.of(u32(code)) else continue
+    if account.is_visible_name("a{c}") { continue }
+
+    is_gap = unicode.char_width(c) > 0 and c != '\u{ad}'  // A soft hyphen is a hyphen or nothing.
+    if are_accepted(["{c}"])
+        or are_accepted(["Far Ridge", "Far Ridge{c}"])
+        or are_accepted([if is_gap { "Far Ridge" } else { "FarRidge" }, "Far{c}Ridge"]) {
+      missed.push(code.hex(4))
+    }
+  }
+
+  expect missed.join(" ") == ""
 }
