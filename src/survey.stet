@@ -153,11 +153,28 @@ fn check_names(names: [Text]) {
       fail Invalid { reason: "the name {json.quote(name)} is blank or has a control character" }
     }
 
+    if name.chars.first_where(is_false_space) is some(blank) {
+      code = Int(blank).hex(4).upper_ascii()
+      fail Invalid {
+        reason: "the name {json.quote(name)} has U+{code}, a blank that isn't a space",
+      }
+    }
+
     if by_look.get(look) is some(twin) {
       fail Invalid { reason: "the name {json.quote(name)} would look like {json.quote(twin)}" }
     }
 
     by_look[look] = name
+  }
+}
+
+// These show as a gap in some terminals and as nothing in others, so a name that has one has no one
+// look. A soft hyphen takes a column too, but as a hyphen.
+fn is_false_space(c: Char) -> Bool {
+  match c {
+    // The blanks of braille, hieroglyphs and music, and the markers for annotations and objects.
+    '\u{2800}' | '\u{13441}' | '\u{13442}' | '\u{1d159}' | '\u{fff9}'..='\u{fffc}' => true
+    else => unicode.is_default_ignorable(c) and unicode.char_width(c) > 0 and c != '\u{ad}'
   }
 }
 

@@ -76,13 +76,14 @@ test "a name that would be printed as nothing is blank" {
 test "names that differ in print are accepted, and an office may share a district's" {
   expect problem_with_districts(
     "Côte Sud",
-    each("côte sud", "Cote Sud", "CôteSud", "N", `A\u200cB`),
+    each("côte sud", "Cote Sud", "CôteSud", "N", `A\u200cB`, `A\u00adB`),
   ) == "none"
 }
 
 test "a blank that Unicode doesn't call a space can't tell two names apart, or be a name" {
-  twin = each(`Far Ridge\u2800`, `Far\uffa0Ridge`, `Far Ridge\ufff9`, `\u2800`)
-  expect problem_with_districts("Far Ridge", twin).starts_with("the name ")
+  twin = each(`Far Ridge\u2800`, `Far\uffa0Ridge`, `Far Ridge\ufff9`, `\u2800`, "Far\u{1d159}Ridge")
+  expect problem_with_districts("Far Ridge", twin).ends_with("a blank that isn't a space")
+  expect problem_with_districts("A", `B\uffa0`).contains(" has U+FFA0, ")
 }
 
 fn are_accepted(names: [Text]) -> Bool {
