@@ -108,3 +108,8 @@ test "no invisible character tells two names apart, or is a name" {
 
   expect missed.join(" ") == ""
 }
+
+test "an office can't be named none, which would say that no report was left out" {
+  expect problem(`{"normal_mm": {}, "offices": {"N": {}, "E": {}, "S": {}, "none": {}}}`)
+    == `an office named "none" would read as an empty list`
+}
