@@ -6,6 +6,9 @@ import ./message { Report }
 import ./subset { Subset }
 import ./survey { Filing, Survey }
 
+// What a section with no rows says.
+pub const empty_section = "none"
+
 // The cells of one line. The first is the name of an office or a district.
 type Row = List<Text>
 
@@ -163,7 +166,7 @@ fn why_unknown(survey: Survey, district: District) -> Text {
 }
 
 fn section(title: Str, rows: [Row]) -> Text {
-  if rows.is_empty() { return "{title}\n  none\n" }
+  if rows.is_empty() { return "{title}\n  {empty_section}\n" }
   var text = "{title}\n"
   for line in unicode.format_table(rows, []).lines() { text.add("  {line}\n") }
   text

@@ -1,6 +1,7 @@
 // The input file: the districts, and what each office measured in its own.
 import json { Json }
 import unicode
+import ./bulletin { empty_section }
 import ./district { District, Gauge, NormalRainfall }
 import ./group { OfficeId, min_offices }
 import ./message { Millimeters, Report }
@@ -79,7 +80,7 @@ fn Survey.from_file(file: SurveyFile) -> Survey {
   }
 
   check_names(file.normal_mm.keys())
-  check_names(file.offices.keys())
+  check_office_names(file.offices.keys())
 
   var districts = List<District>(), positions = Map<Text, Size>()
   for name, normal in file.normal_mm {
@@ -140,6 +141,16 @@ fn explain(problem: json.Error) -> Invalid {
     } else {
       "{problem.path} {problem.reason}"
     },
+  }
+}
+
+// An office whose report is left out has a line with just its name.
+fn check_office_names(names: [Text]) {
+  check_names(names)
+  for name in names {
+    if as_seen(name).equals_no_case_ascii(empty_section) {
+      fail Invalid { reason: "an office named {json.quote(name)} would read as an empty list" }
+    }
   }
 }
 

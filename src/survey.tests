@@ -76,7 +76,7 @@ test "a name that would be printed as nothing is blank" {
 test "names that differ in print are accepted, and an office may share a district's" {
   expect problem_with_districts(
     "Côte Sud",
-    each("côte sud", "Cote Sud", "CôteSud", "N", `A\u200cB`, `A\u00adB`),
+    each("côte sud", "Cote Sud", "CôteSud", "N", "none", `A\u200cB`, `A\u00adB`),
   ) == "none"
 }
 
