@@ -24,6 +24,9 @@ pub fn run(players: [Player], seed: Int, watch: fn(Envelope)) -> Run {
     }
   }
 
+  // It comes from the offices, and not from what the simulator knows of their reports.
+  claim any agreed_subset(_) returned agreed { result.subset == agreed }
+
   var simulation = Simulation(players, seed)
   for office, player in players { simulation.post(office, :report(player.report)) }
 
@@ -69,8 +72,17 @@ fn agreed_subset(region: Region) -> Subset {
     if not member.is_faulty and result.reports[author] is some(version) { version == member.report }
   }
 
+  // It's what every honest office finished with. The panics below check that on each run.
+  claim every office, member in region.members {
+    if not member.is_faulty { region.outcome(office) == result }
+  }
+
   var agreed: Subset? = none
   for office, member in region.members {
+    invariant every done in 0..office {
+      region.members[done].is_faulty or (agreed is not none and region.outcome(done) == agreed)
+    }
+
     if member.is_faulty { continue }
     outcome =
       region.outcome(office) else panic("an honest office heard everything and didn't finish")
