@@ -44,6 +44,9 @@ pub fn Region.new(coin: Coin, members: [Member]) -> Region {
 }
 
 pub fn Region.can_send(self, sender: OfficeId, message: Message) -> Bool {
+  // The proofs cover only what can be sent, so this has to admit every lie and every repetition.
+  claim if sender < @group.size and @history().backs(sender, message) { result }
+
   sender < @group.size and (@members[sender].is_faulty or @offices[sender].outbox.has(message))
 }
 
