@@ -46,6 +46,8 @@ pub fn Office.receive(edit self, sender: OfficeId, message: Message) -> List<Mes
     @outbox.has(said) == ((old @outbox).has(said) or result.has(said))
   }
 
+  claim every reply in result { not vote.prolongs_an_ended_vote(@inbox, reply) }
+
   // It ignores only a sender's second answer, forgets nothing, and leaves nothing unsaid.
   claim @inbox.has(sender, message) or any first: Message {
     first.slot() == message.slot() and (old @inbox).has(sender, first)
@@ -79,6 +81,7 @@ pub fn Office.receive(edit self, sender: OfficeId, message: Message) -> List<Mes
 // What the rules call for, now that this message is in the inbox. Some of it may be said already.
 fn Office.replies(self, sender: OfficeId, message: Message) -> List<Message> {
   proved require @inbox.has(sender, message)
+  claim every reply in result { not vote.prolongs_an_ended_vote(@inbox, reply) }
   claim every reply in result { warrant.allows(@inbox, @coin, reply) }
   claim every later: Outbox {
     if duty.records(@outbox, later, result) {

@@ -21,9 +21,15 @@ pub fn begin(outbox: Outbox, round: Round, choice: Choice) -> List<Message> {
   if has_begun { [] } else { [:estimate(round, choice)] }
 }
 
+// Offices that began new rounds of a vote that they knew had ended would never fall quiet.
+pub spec fn prolongs_an_ended_vote(inbox: Inbox, reply: Message) -> Bool {
+  reply is :estimate(round, _) and round.number > 0 and duty.has_decision(inbox, round.author)
+}
+
 // All that the office may say, given what it has heard in this round.
 pub fn play(inbox: Inbox, outbox: Outbox, coin: Coin, round: Round) -> List<Message> {
   claim every reply in result { warrant.allows(inbox, coin, reply) }
+  claim every reply in result { not prolongs_an_ended_vote(inbox, reply) }
   claim every later: Outbox {
     if duty.records(outbox, later, result) { duty.is_done_in_round(inbox, later, coin, round) }
   }
