@@ -2,18 +2,27 @@
 
 ## Open questions about the spec
 - **Does "one faulty office in four" mean exactly four offices?** The program takes any number n
-  from 4 up, and tolerates f = (n - 1) / 3 faulty ones, rounded down. That's one of four, and never
-  less than a quarter. A bulletin has at least n - f reports, which is three of four.
+  from 4 up, and tolerates f = (n - 1) / 3 faulty ones, rounded down. That's at least one in
+  each full four. A bulletin has at least n - f reports, which is three of four.
 - **What is a drought?** The spec gives no scale. Rainfall below 75% of the district's normal is a
   watch, below 50% a warning, and below 25% an emergency.
 - **What if two included reports differ about a district?** The driest figure counts. So a faulty
   office can raise a false alarm, but can't hide a drought that another included report shows.
 - **Should one office be enough to call a district normal?** It is, for its own districts. Agreement
   makes everyone use the same figures, and can't make them true, so a faulty office whose report is
-  the only one included for a district decides that district's level.
+  the only one included for a district decides that district's level. With the example,
+  `--conflicting West --seed 3` calls Far Ridge normal, though it's an emergency. The alternative is
+  to call a district unknown unless f + 1 offices say that it's normal.
 - **May the network know the coin?** Rule 7 takes it that it doesn't. The simulated coin follows from
   the seed, and a network that worked it out could, with one faulty office, keep a vote going for as
   long as it liked. The other rules hold even then.
+- **Is whoever writes the input file trusted with names?** They are, and no office can add one. So
+  "Coastal" with a Latin a and with a Cyrillic one are two districts, which may be printed as normal
+  and as unknown, and a name may imitate a row's columns. The alternative is a fixed alphabet for
+  names, which would refuse some real ones.
+- **Must an office withstand a flood?** It doesn't. It keeps all that it hears, so a million junk
+  votes from one faulty office cost it about 200 MB. The command's faults send few. A limit on
+  rounds would bound that, but could leave a vote unfinished, against rule 7.
 
 ## Rules that must always hold
 These hold while at most f offices are faulty, in whatever order messages arrive.
@@ -32,6 +41,8 @@ These hold while at most f offices are faulty, in whatever order messages arrive
   an unknown field, a negative figure and a normal of 0 are all refused.
 - So are two districts, or two offices, whose names differ only in the amount or kind of spacing, in
   invisible characters or in how an accent is encoded, since a reader couldn't tell their lines apart.
+- So is a name with a blank that isn't a space, such as a braille blank or a Hangul filler, and an
+  office named "none" in any case, which would read as an empty list of reports left out.
 - An office may have no figures. Its report still counts toward the n - f.
 - An office can be given only one behavior, and only once.
 - An honest office's report may be left out just for being late.

@@ -73,6 +73,7 @@ The offices can't get stuck, with the same faults (src/progress.stet, src/luck.s
   that no quorum will ever confirm the other in that round.
 - After a lucky flip, a vote that every honest office has begun is over by the next round whose coin
   shows the same side, once the messages up to that round and the decisions have arrived.
+- An office that knows how a vote ended doesn't go on to another round of it (src/office.stet).
 
 That stops short of "they always finish", since an unlucky coin can prolong a vote for any number of
 rounds. All of these assume that nobody can forge an honest office's message, which is checked on
@@ -92,7 +93,7 @@ src/bulletin.stet):
 ## What's checked on every run
 
 The command prints no bulletin unless every honest office finished, all with the same reports. That
-covers a simulator that lost a message.
+covers a simulator that lost a message which an office needed.
 
 ## What's only tested
 
@@ -102,7 +103,8 @@ covers a simulator that lost a message.
 - Turning the rows into text: the titles, the columns, and the figures, percentages and sources that
   are shown. The whole bulletin is compared with a plain model's, on drawn surveys.
 - Which inputs are accepted and which refused, the options, the trace and the closing summary.
-- The simulated network, faults and coin.
+- That the command hands the agreed reports to the bulletin, and prints it.
+- The simulated network, faults and coin, and that the first delays and lies don't predict the flips.
 
 A run of the command says little about the coin, since with the example, about one seed in 100 or
 fewer splits a round. So tests also run its faults behind the hostile schedules, and keep six seeds
