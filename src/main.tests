@@ -62,6 +62,43 @@ test "a conflicting office can't hide a drought that another included report sho
   })
 }
 
+test "a liar that alone measures a district can't have it called normal" with scenarios {
+  with_tool(() => {
+    expect run_command("in --conflicting West --seed 3") == CommandResult {
+      stdout: """
+        Agreed reports (4 of 4)
+          North  Highveld 31.5 mm, Riverbend 102.0 mm
+          East   Riverbend 96.0 mm, Saltpan 6.2 mm
+          South  Saltpan 7.0 mm, Thornbush 36.0 mm, Coastal 151.0 mm
+          West   Highveld 90.0 mm, Far Ridge 70.0 mm
+
+        Reports left out
+          none
+
+        District warnings
+          Highveld   warning    31.5 mm, 35% of normal, from North
+          Saltpan    emergency  6.2 mm, 15% of normal, from East
+          Thornbush  watch      36.0 mm, 65% of normal, from South
+
+        Normal rainfall
+          Riverbend  normal  96.0 mm, 80% of normal, from East
+
+        Unconfirmed areas
+          Coastal    unconfirmed  151.0 mm, 107% of normal, from South (1 of the 2 figures needed)
+          Far Ridge  unconfirmed  70.0 mm, 100% of normal, from West (1 of the 2 figures needed)
+
+        Uncovered areas
+          none
+
+        Simulation (seed 3)
+          All 3 honest offices agreed. 632 messages were sent.
+          West was conflicting, and the agreed version of its report is the false one.
+
+        """,
+    }
+  })
+}
+
 // Runs the command on a drawn survey, with one office that misbehaves and perhaps one that's slow.
 fn expect_model_bulletin(behavior: Behavior, seed: Int) {
   var rng = random.new(seed)
