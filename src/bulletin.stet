@@ -10,11 +10,11 @@ import ./survey { Filing, Survey }
 pub const empty_section = "none"
 
 // The cells of one line. The first is the name of an office or a district.
-type Row = List<Text>
+pub type Row = List<Text>
 
 data ReportRows { included: List<Row>, left_out: List<Row> }
 
-data DistrictRows { warnings: List<Row>, normal: List<Row>, uncovered: List<Row> }
+pub data DistrictRows { warnings: List<Row>, normal: List<Row>, uncovered: List<Row> }
 
 pub fn text(survey: Survey, subset: Subset) -> Text {
   reports = report_rows(survey, subset)
@@ -110,7 +110,7 @@ spec fn DistrictRows.sorts(self, survey: Survey, subset: Subset, count: Int) -> 
     and lists_districts(@normal, survey, subset, rest)
 }
 
-fn district_rows(survey: Survey, subset: Subset) -> DistrictRows {
+pub fn district_rows(survey: Survey, subset: Subset) -> DistrictRows {
   claim result.sorts(survey, subset, survey.districts.size)
 
   var rows = DistrictRows { warnings: [], normal: [], uncovered: [] }

@@ -1,4 +1,7 @@
 import json
+import random
+import ./message { Millimeters }
+import ./model { Figure, Sample, Station }
 
 const source = """
   \{
@@ -76,4 +79,58 @@ test "no office can be named so that its absence reads as a full bulletin" {
       expect left_out_words(without) != left_out_words(full)
     }
   }
+}
+
+// What the offices might agree on, and the honest ones' real figures.
+data Outcome { agreed: List<Station>, honest: List<Station> }
+
+// Any f offices lie, in reports that may be cut short, and up to f of all the reports are left out.
+fn Outcome.draw(edit rng: random.Rng, sample: Sample) -> Outcome {
+  f = (sample.stations.size - 1) / 3
+  liars = rng.sample(sample.stations, f)
+  left_out = rng.sample(sample.stations, rng.between(0, f))
+  var agreed = List<Station>()
+  for station in sample.stations {
+    if left_out.has(station) { continue }
+    var version = station
+    if liars.has(station) {
+      version = sample.false_report(station)
+      if rng.chance(0.3) { version.figures.truncate(rng.below(3)) }
+    }
+
+    agreed.push(version)
+  }
+
+  Outcome { agreed, honest: sample.stations.filter(station => not liars.has(station)) }
+}
+
+// The program's bulletin for these reports, in the model's form.
+fn printed_lines(sample: Sample, agreed: [Station]) -> List<Text> {
+  var reports = List<Report?>()
+  for station in sample.stations {
+    version = agreed.first_where(each => each.name == station.name)
+    reports.push(version.map(found => {
+      Report { figures: found.figures.map(each => Millimeters.units(each.tenths)) }
+    }))
+  }
+
+  model.columns_of(text(Survey.parse(sample.json()), Subset { reports }) + "\n")
+}
+
+test "a district is called normal only if an honest office measured it so" {
+  var rng = random.new(1), called_normal = 0
+  for _ in 0..2000 {
+    sample = Sample.draw(edit rng, max_offices: 13)
+    outcome = Outcome.draw(edit rng, sample)
+    lines = printed_lines(sample, outcome.agreed)
+    for normal in sample.normals {
+      if not lines.any(line => line.starts_with("{normal.district}|normal|")) { continue }
+      called_normal += 1
+      expect outcome.honest.any(station => {
+        station.figure_for(normal.district) is some(real) and 4 * real.tenths >= 3 * normal.tenths
+      })
+    }
+  }
+
+  expect called_normal >= 100
 }

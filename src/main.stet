@@ -8,6 +8,7 @@ import ./group { Group }
 import ./simulation { Run }
 import ./survey { Invalid, Survey }
 import ./transcript
+import ./trust
 
 // Has drought offices agree on their reports over a simulated network, and prints the bulletin.
 data Options {
@@ -88,6 +89,13 @@ fn summary(survey: Survey, players: [Player], run: Run, seed: Int) -> Text {
 fn refuse(message: Str) -> u8 { io.report(2, "bulletin: {system.unquoted_line(message)}") }
 
 fn main() -> u8 {
+  // `trust.normal_rows_are_witnessed` applies to the bulletin that gets printed.
+  claim before bulletin.text(input, agreed) {
+    any cast(_, _) returned offices {
+      trust.has_few_lies(input, agreed, offices.map(player => player.behavior.is_faulty))
+    }
+  }
+
   options = cli.read<Options>("bulletin") catch e { return cli.report(e) }
   source = io.read(options.file.path()) catch e { return refuse("{e}") }
   survey = Survey.parse(source) catch e { return refuse(e.reason) }

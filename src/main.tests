@@ -102,7 +102,7 @@ test "a liar that alone measures a district can't have it called normal" with sc
 // Runs the command on a drawn survey, with one office that misbehaves and perhaps one that's slow.
 fn expect_model_bulletin(behavior: Behavior, seed: Int) {
   var rng = random.new(seed)
-  sample = Sample.draw(edit rng)
+  sample = Sample.draw(edit rng, max_offices: 6)
   [odd, slow] = rng.sample(sample.stations, 2) else panic("there are four or more")
   var command = "survey --seed {seed}"
   if behavior != :prompt { command.add(" --{behavior.name} {odd.name}") }

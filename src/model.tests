@@ -9,7 +9,7 @@ pub data Station { name: Text, figures: List<Figure> }
 pub data Sample { normals: List<Figure>, stations: List<Station> }
 
 // Offices list any of the districts, in any order. Figures are often tied, or beside a threshold.
-pub fn Sample.draw(edit rng: random.Rng) -> Sample {
+pub fn Sample.draw(edit rng: random.Rng, max_offices: Int) -> Sample {
   var normals = List<Figure>()
   names: List<Text> = ["Hill", "hill", "Far Hill", "Vale", "Île", "normal", "unknown"]
   for district in rng.sample(names, rng.below(names.size + 1)) {
@@ -17,7 +17,7 @@ pub fn Sample.draw(edit rng: random.Rng) -> Sample {
   }
 
   var stations = List<Station>()
-  for office in 0..rng.between(4, 6) {
+  for office in 0..rng.between(4, max_offices) {
     var figures = List<Figure>()
     for normal in rng.sample(normals, rng.below(min(normals.size, 3) + 1)) {
       tenths = normal.tenths * rng.below(6) / 4 + rng.between(-1, 1)
@@ -75,7 +75,7 @@ pub fn Sample.bulletin(self, agreed: [Station]) -> List<Text> {
     + section("Uncovered areas", uncovered)
 }
 
-fn Station.figure_for(self, district: Str) -> read Figure? {
+pub fn Station.figure_for(self, district: Str) -> read Figure? {
   @figures.first_where(figure => figure.district == district)
 }
 
