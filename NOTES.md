@@ -8,11 +8,6 @@
   watch, below 50% a warning, and below 25% an emergency.
 - **What if two included reports differ about a district?** The driest figure counts. So a faulty
   office can raise a false alarm, but can't hide a drought that another included report shows.
-- **Should one office be enough to call a district normal?** It is, for its own districts. Agreement
-  makes everyone use the same figures, and can't make them true, so a faulty office whose report is
-  the only one included for a district decides that district's level. With the example,
-  `--conflicting West --seed 3` calls Far Ridge normal, though it's an emergency. The alternative is
-  to call a district unknown unless f + 1 offices say that it's normal.
 - **May the network know the coin?** Rule 7 takes it that it doesn't. The simulated coin follows from
   the seed, and a network that worked it out could, with one faulty office, keep a vote going for as
   long as it liked. The other rules hold even then.
@@ -30,9 +25,11 @@ These hold while at most f offices are faulty, in whatever order messages arrive
 2. A bulletin has at least n - f reports, and so at least three.
 3. If an honest office's report is included, it has the figures that the office filed.
 4. No honest office votes against a report until n - f reports are sure to be included.
-5. A district with no included report is marked unknown, and never normal.
-6. A district is never called normal if an included report shows that it's dry.
+5. A district with no included report is marked unknown, and never unconfirmed or normal.
+6. A district that any included report shows to be dry is among the warnings, however few offices
+   measure it.
 7. If their messages arrive in the end, all honest offices finish, with no deadline.
+8. A district is called normal only if an honest office really measured at least 75% of normal there.
 
 ## Other rules
 - An office's districts are those that the input gives it figures for, and every office knows them
@@ -44,6 +41,8 @@ These hold while at most f offices are faulty, in whatever order messages arrive
 - So is a name with a blank that isn't a space, such as a braille blank or a Hangul filler, and an
   office named "none" in any case, which would read as an empty list of reports left out.
 - An office may have no figures. Its report still counts toward the n - f.
+- A report that lacks a district's figure doesn't count toward that district's f + 1.
+- Every section is always printed, and says "none" if it's empty.
 - An office can be given only one behavior, and only once.
 - An honest office's report may be left out just for being late.
 - Reports and districts are printed in the input's order. Of equally dry figures, the first office's

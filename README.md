@@ -30,7 +30,9 @@ prints
 
     Normal rainfall
       Riverbend  normal  96.0 mm, 80% of normal, from East
-      Coastal    normal  151.0 mm, 107% of normal, from South
+
+    Unconfirmed areas
+      Coastal  unconfirmed  151.0 mm, 107% of normal, from South (1 of the 2 figures needed)
 
     Uncovered areas
       Far Ridge  unknown  no agreed figure from West
@@ -50,8 +52,12 @@ prints
 
 The first four can be repeated. The [input file](examples/four-offices.json) gives each district's
 normal rainfall, and what each of four or more offices measured, in millimeters to one decimal place.
+Bad input, or more than f faulty offices, exits with 2.
+
 A district's level comes from its driest agreed figure: below 75% of normal is a watch, below 50% a
-warning, and below 25% an emergency. Bad input, or more than f faulty offices, exits with 2.
+warning, and below 25% an emergency. One such figure is enough. A district with none that dry is
+normal only if at least f + 1 included reports have a figure for it, where f comes from the number
+of offices in the input. With fewer it's unconfirmed, and with no agreed figure it's unknown.
 
 Messages grow with the cube of the number of offices. 100 offices send about 10 million, which
 takes some 15 seconds and 150 MB.

@@ -1,10 +1,10 @@
 // The text of the bulletin. It depends only on the agreed reports and on what every office knew
 // beforehand, so offices that agree on the reports print the same bulletin.
 import unicode
-import ./district { District, Gauge, Reading, Status, figure }
+import ./district { District, Gauge, Reading, Status, figure, figures_needed }
 import ./message { Report }
 import ./subset { Subset }
-import ./survey { Filing, Survey }
+import ./survey { Filing, Survey, is_by_office }
 
 // What a section with no rows says.
 pub const empty_section = "none"
@@ -14,7 +14,12 @@ pub type Row = List<Text>
 
 data ReportRows { included: List<Row>, left_out: List<Row> }
 
-pub data DistrictRows { warnings: List<Row>, normal: List<Row>, uncovered: List<Row> }
+pub data DistrictRows {
+  warnings: List<Row>,
+  normal: List<Row>,
+  unconfirmed: List<Row>,
+  uncovered: List<Row>,
+}
 
 pub fn text(survey: Survey, subset: Subset) -> Text {
   reports = report_rows(survey, subset)
@@ -24,19 +29,26 @@ pub fn text(survey: Survey, subset: Subset) -> Text {
     section("Reports left out", reports.left_out),
     section("District warnings", districts.warnings),
     section("Normal rainfall", districts.normal),
+    section("Unconfirmed areas", districts.unconfirmed),
     section("Uncovered areas", districts.uncovered),
   ]
   sections.join("\n")
 }
 
-// Whether an included report has a figure that was filed for this district. This and `is_dry` go by
-// the offices' filings, and not by the gauges that the code follows.
-spec fn is_covered(survey: Survey, subset: Subset, at: Int) -> Bool {
-  any office, filing in survey.offices {
-    any position, filed_for in filing.districts {
-      filed_for == at and figure(subset, Gauge { office, position }) is not none
-    }
+// Whether this office's report is included, with a figure that was filed for this district. This
+// and `is_dry` go by the offices' filings, and not by the gauges that the code follows.
+pub spec fn has_figure(survey: Survey, subset: Subset, office: Int, at: Int) -> Bool {
+  survey.offices.get(office) is some(filing) and any position, filed_for in filing.districts {
+    filed_for == at and figure(subset, Gauge { office, position }) is not none
   }
+}
+
+spec fn is_covered(survey: Survey, subset: Subset, at: Int) -> Bool {
+  any office in 0..survey.offices.size { has_figure(survey, subset, office, at) }
+}
+
+spec fn source_count(survey: Survey, subset: Subset, at: Int) -> Int {
+  range_list(0, survey.offices.size).count(office => has_figure(survey, subset, office, at))
 }
 
 // Whether one of those figures is under 75% of the district's normal.
@@ -51,6 +63,17 @@ spec fn is_dry(survey: Survey, subset: Subset, at: Int) -> Bool {
   }
 }
 
+pub spec fn is_normal(survey: Survey, subset: Subset, at: Int) -> Bool {
+  source_count(survey, subset, at) > (survey.offices.size - 1) / 3
+    and not is_dry(survey, subset, at)
+}
+
+spec fn is_unconfirmed(survey: Survey, subset: Subset, at: Int) -> Bool {
+  is_covered(survey, subset, at)
+    and not is_dry(survey, subset, at)
+    and not is_normal(survey, subset, at)
+}
+
 // Whether there's one row for each of these offices, in order, and no other.
 spec fn lists_offices(rows: [Row], survey: Survey, offices: [Int]) -> Bool {
   rows.size == offices.size
@@ -60,13 +83,15 @@ spec fn lists_offices(rows: [Row], survey: Survey, offices: [Int]) -> Bool {
 // The same for districts, each with its status beside its name.
 spec fn lists_districts(rows: [Row], survey: Survey, subset: Subset, districts: [Int]) -> Bool {
   rows.size == districts.size and every i, at in districts {
-    survey.districts.get(at) is some(district) and shows(rows[i], district, district.status(subset))
+    survey.districts.get(at) is some(district)
+      and shows(rows[i], district, district.status(survey.group(), subset))
   }
 }
 
 spec fn shows(row: Row, district: District, status: Status) -> Bool {
   row.size == 3 and row[0] == district.name and match status {
     :unknown => row[1] == "unknown"
+    :unconfirmed(_, _) => row[1] == "unconfirmed"
     :measured(level, _) => row[1] == level.name
   }
 }
@@ -104,22 +129,26 @@ spec fn DistrictRows.sorts(self, survey: Survey, subset: Subset, count: Int) -> 
   all = range_list(0, count)
   uncovered = all.filter(at => not is_covered(survey, subset, at))
   dry = all.filter(at => is_dry(survey, subset, at))
-  rest = all.filter(at => is_covered(survey, subset, at) and not is_dry(survey, subset, at))
+  normal = all.filter(at => is_normal(survey, subset, at))
+  unconfirmed = all.filter(at => is_unconfirmed(survey, subset, at))
   lists_districts(@uncovered, survey, subset, uncovered)
     and lists_districts(@warnings, survey, subset, dry)
-    and lists_districts(@normal, survey, subset, rest)
+    and lists_districts(@normal, survey, subset, normal)
+    and lists_districts(@unconfirmed, survey, subset, unconfirmed)
 }
 
 pub fn district_rows(survey: Survey, subset: Subset) -> DistrictRows {
   claim result.sorts(survey, subset, survey.districts.size)
 
-  var rows = DistrictRows { warnings: [], normal: [], uncovered: [] }
+  var rows = DistrictRows { warnings: [], normal: [], unconfirmed: [], uncovered: [] }
   for at, district in survey.districts {
     invariant rows.sorts(survey, subset, at)
 
     proof status_follows_the_filings(survey, subset, at)
-    match district.status(subset) {
+    match district.status(survey.group(), subset) {
       :unknown => rows.uncovered.push([district.name, "unknown", why_unknown(survey, district)])
+      :unconfirmed(figure_count, reading) =>
+        rows.unconfirmed.push(unconfirmed_row(survey, district, figure_count, reading))
       :measured(:normal, reading) =>
         rows.normal.push(measured_row(survey, district, "normal", reading))
       :measured(level, reading) =>
@@ -130,15 +159,47 @@ pub fn district_rows(survey: Survey, subset: Subset) -> DistrictRows {
   rows
 }
 
-// A district is unknown just when no included report has its figure, and normal just when some do
-// and none of those is dry.
+// A district is unknown just when no included report has its figure, and normal just when more than
+// f do and none of those is dry. With fewer, it's unconfirmed.
 pub proof fn status_follows_the_filings(survey: Survey, subset: Subset, at: Size) {
   require at < survey.districts.size
 
-  spec status = survey.districts[at].status(subset)
+  spec status = survey.districts[at].status(survey.group(), subset)
   claim (status == :unknown) == not is_covered(survey, subset, at)
-  claim (status is :measured(:normal, _))
-    == (is_covered(survey, subset, at) and not is_dry(survey, subset, at))
+  claim (status is :measured(:normal, _)) == is_normal(survey, subset, at)
+  claim (status is :unconfirmed(_, _)) == is_unconfirmed(survey, subset, at)
+  claim if status is :unconfirmed(count, _) { count == source_count(survey, subset, at) }
+
+  gauges = survey.districts[at].gauges
+  prove every office in 0..survey.offices.size {
+    has_figure(survey, subset, office, at) == has_agreed_gauge(gauges, subset, office)
+  }
+
+  gauges_count_offices(gauges, subset, survey.offices.size)
+  prove source_count(survey, subset, at) == gauges.count(gauge => figure(subset, gauge) is not none)
+}
+
+spec fn has_agreed_gauge(gauges: [Gauge], subset: Subset, office: Int) -> Bool {
+  any gauge in gauges { gauge.office == office and figure(subset, gauge) is not none }
+}
+
+// Counting a district's agreed figures counts each of their offices once.
+proof fn gauges_count_offices(gauges: [Gauge], subset: Subset, office_count: Size) {
+  require is_by_office(gauges), every gauge in gauges { gauge.office < office_count }
+  claim gauges.count(gauge => figure(subset, gauge) is not none)
+    == range_list(0, office_count).count(office => has_agreed_gauge(gauges, subset, office))
+  decreases gauges.size
+
+  if gauges.last() is some(last) {
+    earlier = gauges[..gauges.size - 1]
+    gauges_count_offices(earlier, subset, office_count)
+    count_differs_at(
+      range_list(0, office_count),
+      last.office,
+      office => has_agreed_gauge(gauges, subset, office),
+      office => has_agreed_gauge(earlier, subset, office),
+    )
+  }
 }
 
 pub fn figures_text(survey: Survey, filing: Filing, report: Report) -> Text {
@@ -154,9 +215,23 @@ pub fn figures_text(survey: Survey, filing: Filing, report: Report) -> Text {
 }
 
 fn measured_row(survey: Survey, district: District, level: Str, reading: Reading) -> Row {
+  [district.name, level, reading_text(survey, district, reading)]
+}
+
+fn unconfirmed_row(
+  survey: Survey,
+  district: District,
+  figure_count: Size,
+  reading: Reading,
+) -> Row {
+  shortfall = "{figure_count} of the {figures_needed(survey.group())} figures needed"
+  [district.name, "unconfirmed", "{reading_text(survey, district, reading)} ({shortfall})"]
+}
+
+fn reading_text(survey: Survey, district: District, reading: Reading) -> Text {
   percent = district.percent_of_normal(reading.rainfall)
   source = survey.offices[reading.office].name
-  [district.name, level, "{reading.rainfall} mm, {percent}% of normal, from {source}"]
+  "{reading.rainfall} mm, {percent}% of normal, from {source}"
 }
 
 fn why_unknown(survey: Survey, district: District) -> Text {

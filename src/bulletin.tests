@@ -38,7 +38,10 @@ test "a bulletin lists the reports, the warnings and what's uncovered" {
       Hill  warning  49.9 mm, 49% of normal, from East
 
     Normal rainfall
-      Vale  normal  50.0 mm, 100% of normal, from North
+      none
+
+    Unconfirmed areas
+      Vale  unconfirmed  50.0 mm, 100% of normal, from North (1 of the 2 figures needed)
 
     Uncovered areas
       Dune  unknown  no agreed figure from South or West
@@ -65,7 +68,7 @@ fn bulletin_with(name: Str, last_report: Report?) -> Text {
 }
 
 fn left_out_words(bulletin: Str) -> Text {
-  part = bulletin.split_text("\n\n").get(1) else panic("it has five sections")
+  part = bulletin.split_text("\n\n").get(1) else panic("it has six sections")
   unicode.words(part.replace("\u{200b}", "").lower_ascii()).join(" ")
 }
 

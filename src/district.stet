@@ -1,5 +1,5 @@
 // What the agreed reports say about a district.
-import ./group { OfficeId }
+import ./group { Group, OfficeId }
 import ./message { Millimeters }
 import ./subset { Subset }
 
@@ -14,8 +14,11 @@ pub type Level = normal | watch | warning | emergency
 
 pub data Reading { office: OfficeId, rainfall: Millimeters }
 
-// An unknown district has no level, so it can't be mistaken for a normal one.
-pub type Status = unknown | measured(Level, Reading)
+// An unknown or unconfirmed district has no level, so it can't be mistaken for a normal one.
+pub type Status = unknown | unconfirmed(figure_count: Size, Reading) | measured(Level, Reading)
+
+// How many agreed figures it takes to call a district normal: enough to include an honest one.
+pub fn figures_needed(group: Group) -> Size { group.max_faulty() + 1 }
 
 spec fn is_level_of(level: Level, rainfall: Int, normal: Int) -> Bool {
   match level {
@@ -26,21 +29,34 @@ spec fn is_level_of(level: Level, rainfall: Int, normal: Int) -> Bool {
   }
 }
 
+spec fn District.has_driest(self, subset: Subset, reading: Reading) -> Bool {
+  (any gauge in @gauges {
+    gauge.office == reading.office and figure(subset, gauge) == reading.rainfall
+  })
+    and every gauge in @gauges {
+      if figure(subset, gauge) is some(rainfall) { reading.rainfall <= rainfall }
+    }
+}
+
 // The driest figure counts, so a faulty office can't hide a drought that another one reports.
-pub fn District.status(self, subset: Subset) -> Status {
+pub fn District.status(self, group: Group, subset: Subset) -> Status {
   // A district with no included report is unknown.
   claim if @gauges.all(gauge => not subset.includes(gauge.office)) { result == :unknown }
   claim (result == :unknown) == every gauge in @gauges { figure(subset, gauge) is none }
 
   // The figure that's shown is the driest agreed one, and the level is its level.
   claim if result is :measured(level, reading) {
-    is_level_of(level, reading.rainfall.units, @normal.units)
-      and (any gauge in @gauges {
-        gauge.office == reading.office and figure(subset, gauge) == reading.rainfall
-      })
-      and (every gauge in @gauges {
-        if figure(subset, gauge) is some(rainfall) { reading.rainfall <= rainfall }
-      })
+    is_level_of(level, reading.rainfall.units, @normal.units) and @has_driest(subset, reading)
+  }
+
+  // A district that would be normal is unconfirmed unless it has more than f figures.
+  spec agreed = @gauges.count(gauge => figure(subset, gauge) is not none)
+  claim if result is :measured(:normal, _) { agreed > (group.size - 1) / 3 }
+  claim if result is :unconfirmed(count, reading) {
+    count == agreed
+      and agreed <= (group.size - 1) / 3
+      and is_level_of(:normal, reading.rainfall.units, @normal.units)
+      and @has_driest(subset, reading)
   }
 
   // The harm: a district is never called normal if any agreed figure for it is under 75% of normal.
@@ -50,15 +66,21 @@ pub fn District.status(self, subset: Subset) -> Status {
     }
   }
 
-  var driest: Reading? = none
+  var driest: Reading? = none, figure_count = 0
   for gauge in @gauges {
     rainfall = figure(subset, gauge) else continue
+    figure_count += 1
     if driest is some(reading) and reading.rainfall <= rainfall { continue }
     driest = Reading { office: gauge.office, rainfall }
   }
 
   reading = driest else return :unknown
-  :measured(level_for(@percent_of_normal(reading.rainfall)), reading)
+  level = level_for(@percent_of_normal(reading.rainfall))
+  if level == :normal and figure_count < figures_needed(group) {
+    return :unconfirmed(figure_count, reading)
+  }
+
+  :measured(level, reading)
 }
 
 // It's none if the report is left out, or if a faulty office made it too short.

@@ -1,3 +1,4 @@
+import ./helpers { four }
 import ./message { Report }
 
 // The first and third offices measure it, as their first and second figures.
@@ -10,11 +11,11 @@ const karoo = District {
 fn report(figures: [Millimeters]) -> Report? { Report { figures } }
 
 fn status_with(first: Report?, third: Report?) -> Status {
-  karoo.status(Subset { reports: [first, report([0, 0]), third, report([0, 0])] })
+  karoo.status(four, Subset { reports: [first, report([0, 0]), third, report([0, 0])] })
 }
 
 fn level_at(rainfall: Millimeters) -> Level? {
-  :measured(level, _) = status_with(report([rainfall]), none) else return none
+  :measured(level, _) = status_with(report([rainfall]), report([0, rainfall])) else return none
   level
 }
 
@@ -29,9 +30,24 @@ test level_at {
   900  => :normal
 }
 
+test "one figure is enough for a drought, however many offices there are" {
+  group = Group { size: each(4, 7, 100) }
+  rainfall: Millimeters = each(0, 24.9, 25, 49.9, 50, 74.9)
+  level = level_at(rainfall) else panic("two figures give a level")
+  expect karoo.status(group, Subset { reports: [report([rainfall])] })
+    == :measured(level, Reading { office: 0, rainfall })
+}
+
+test "one figure isn't enough for normal, even beside an included report that lacks its own" {
+  rainfall: Millimeters = each(75, 900)
+  expect status_with(report([rainfall]), each(none, report([100])))
+    == :unconfirmed(1, Reading { office: 0, rainfall })
+}
+
 test "a district is unknown if its offices are left out, whatever the others say" {
   expect status_with(none, none) == :unknown
-  expect District { ..karoo, gauges: [] }.status(Subset { reports: [report([99])] }) == :unknown
+  expect District { ..karoo, gauges: [] }.status(four, Subset { reports: [report([99])] })
+    == :unknown
 }
 
 test "a report that lacks the district's figure doesn't cover it" {

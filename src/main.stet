@@ -4,7 +4,6 @@ import io
 import system
 import ./bulletin
 import ./faults { Behavior, Player }
-import ./group { Group }
 import ./simulation { Run }
 import ./survey { Invalid, Survey }
 import ./transcript
@@ -48,7 +47,7 @@ fn cast(survey: Survey, options: Options) -> List<Player> {
   assign(edit players, survey, options.slow, :slow)
 
   faulty = players.count(player => player.behavior.is_faulty)
-  tolerated = Group { size: players.size }.max_faulty()
+  tolerated = survey.group().max_faulty()
   if faulty > tolerated {
     fail Invalid {
       reason: "{players.size} offices can agree with at most {tolerated} faulty, and this has {faulty}",

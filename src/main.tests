@@ -31,7 +31,9 @@ test "a silent office's report is left out, and the district that only it measur
 
         Normal rainfall
           Riverbend  normal  96.0 mm, 80% of normal, from East
-          Coastal    normal  151.0 mm, 107% of normal, from South
+
+        Unconfirmed areas
+          Coastal  unconfirmed  151.0 mm, 107% of normal, from South (1 of the 2 figures needed)
 
         Uncovered areas
           Far Ridge  unknown  no agreed figure from West

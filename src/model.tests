@@ -68,10 +68,13 @@ pub fn Sample.bulletin(self, agreed: [Station]) -> List<Text> {
   rows = @normals.map(normal => @district_row(normal, agreed))
   uncovered = rows.filter(row => row.contains("|unknown|"))
   normal = rows.filter(row => row.contains("|normal|"))
+  unconfirmed = rows.filter(row => row.contains("|unconfirmed|"))
+  warnings = rows.filter(row => not (uncovered.has(row) or normal.has(row) or unconfirmed.has(row)))
   section("Agreed reports ({agreed.size} of {@stations.size})", reports)
     + section("Reports left out", left_out)
-    + section("District warnings", rows.filter(row => not (uncovered.has(row) or normal.has(row))))
+    + section("District warnings", warnings)
     + section("Normal rainfall", normal)
+    + section("Unconfirmed areas", unconfirmed)
     + section("Uncovered areas", uncovered)
 }
 
@@ -89,7 +92,13 @@ fn Sample.district_row(self, normal: Figure, agreed: [Station]) -> Text {
     else return "{name}|unknown|no agreed figure from {sources.map(each => each.name).join(" or ")}"
 
   level = ["emergency", "warning", "watch", "normal"][min(4 * driest.tenths / normal.tenths, 3)]
-  "{name}|{level}|{driest.mm()} mm, {100 * driest.tenths / normal.tenths}% of normal, from {source}"
+  shown = "{driest.mm()} mm, {100 * driest.tenths / normal.tenths}% of normal, from {source}"
+  needed = @stations.size.ceil_div(3)  // Four to six offices need two, and seven to nine three.
+  if level == "normal" and readings.size < needed {
+    return "{name}|unconfirmed|{shown} ({readings.size} of the {needed} figures needed)"
+  }
+
+  "{name}|{level}|{shown}"
 }
 
 fn section(title: Str, rows: [Text]) -> List<Text> {

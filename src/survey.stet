@@ -3,7 +3,7 @@ import json { Json }
 import unicode
 import ./bulletin { empty_section }
 import ./district { District, Gauge, NormalRainfall }
-import ./group { OfficeId, min_offices }
+import ./group { Group, OfficeId, min_offices }
 import ./message { Millimeters, Report }
 
 data SurveyFile is Json {
@@ -17,6 +17,16 @@ pub data Filing { name: Text, districts: List<Size>, report: Report }
 pub type Survey { pub readonly districts: List<District>, pub readonly offices: List<Filing> }
   // A district's gauges are exactly the figures that were filed for it.
   claim gauges_are_filed(@districts, @offices) and filings_are_gauged(@districts, @offices)
+
+  // No office has two figures for one district, so none can confirm itself.
+  claim every district in @districts { is_by_office(district.gauges) }
+  claim @offices.size >= min_offices
+
+pub spec fn is_by_office(gauges: [Gauge]) -> Bool {
+  every j, later in gauges {
+    every i in 0..j { gauges[i].office < later.office }
+  }
+}
 
 spec fn gauges_are_filed(districts: [District], offices: [Filing]) -> Bool {
   every at, district in districts {
@@ -59,6 +69,17 @@ spec fn has_figures(filing: Filing, figures: Map<Text, Millimeters>, names: [Tex
     }
 }
 
+proof fn no_district_is_filed_twice(
+  filing: Filing,
+  figures: Map<Text, Millimeters>,
+  names: [Text],
+) {
+  require has_figures(filing, figures, names)
+  claim every position, at in filing.districts {
+    every earlier in 0..position { filing.districts[earlier] != at }
+  }
+}
+
 pub data Invalid { reason: Text }
 
 pub fn Survey.parse(source: [u8]) -> Survey {
@@ -93,13 +114,19 @@ fn Survey.from_file(file: SurveyFile) -> Survey {
   var offices = List<Filing>()
   for name, figures in file.offices {
     invariant gauges_are_filed(districts, offices) and filings_are_gauged(districts, offices)
+    invariant every district in districts { is_by_office(district.gauges) }
     invariant every office, filing in offices {
       has_figures(filing, file.offices.entry_list()[office].value, file.normal_mm.keys())
     }
 
     filing = Filing(name, figures, positions)
+    proof no_district_is_filed_twice(filing, figures, file.normal_mm.keys())
     for position, at in filing.districts {
       invariant has_normals(districts, file.normal_mm)
+      invariant every district in districts { is_by_office(district.gauges) }
+      invariant every later in position..filing.districts.size {
+        every gauge in districts[filing.districts[later]].gauges { gauge.office < offices.size }
+      }
 
       districts[at].gauges.push(Gauge { office: offices.size, position })
     }
@@ -198,6 +225,8 @@ fn as_seen(name: Str) -> Text {
 
   unicode.nfc(unicode.words(visible).join(" "))
 }
+
+pub fn Survey.group(self) -> Group { Group { size: @offices.size } }
 
 pub fn Survey.find_office(self, name: Str) -> OfficeId? {
   try @offices.find_where(office => office.name == name)

@@ -1,6 +1,6 @@
 // Agreement can't make a figure true. These proofs say why a reader can still trust "normal".
 import ./agreement
-import ./bulletin { Row, district_rows }
+import ./bulletin { Row, district_rows, has_figure, is_normal }
 import ./group { OfficeId }
 import ./region { Region }
 import ./subset { Subset }
@@ -32,6 +32,25 @@ pub proof fn liars_cannot_make_it_normal(survey: Survey, region: Region, office:
 pub proof fn normal_rows_are_witnessed(survey: Survey, subset: Subset, is_faulty: [Bool]) {
   require has_few_lies(survey, subset, is_faulty)
   claim are_witnessed(district_rows(survey, subset).normal, survey, is_faulty)
+
+  prove every at in 0..survey.districts.size {
+    if is_normal(survey, subset, at) { has_honest_witness(survey, is_faulty, at) }
+  } by {
+    normal_has_a_witness(survey, subset, is_faulty, at)
+  }
+}
+
+proof fn normal_has_a_witness(survey: Survey, subset: Subset, is_faulty: [Bool], at: Size) {
+  require has_few_lies(survey, subset, is_faulty), at < survey.districts.size
+  require is_normal(survey, subset, at)
+  claim has_honest_witness(survey, is_faulty, at)
+
+  // More offices have a figure than are faulty, so one of them is honest.
+  offices = range_list(0, survey.offices.size)
+  prove offices.count(office => is_faulty[office]) == is_faulty.count(each => each)
+  prove any office in offices {
+    has_figure(survey, subset, office, at) and not is_faulty[office]
+  }
 }
 
 // Whether under a third of the offices are faulty, and no other office's report was changed.
