@@ -57,6 +57,7 @@ test "an office can't cover another's district by adding figures to its report" 
   bulletin = text(survey, Subset { reports: [padded, padded, padded, none] })
   expect bulletin.contains("  East   Hill 100.0 mm\n") and bulletin.contains("  Moor  unknown")
   expect bulletin.contains("District warnings\n  none\n")
+  expect bulletin.contains("  Vale  unconfirmed") and bulletin.contains("  Dune  unconfirmed")
 }
 
 // The bulletin of four offices with no figures, the last of which has this name.
@@ -136,4 +137,11 @@ test "a district is called normal only if an honest office measured it so" {
   }
 
   expect called_normal >= 100
+}
+
+test "the bulletin is a plain model's, with up to four liars among thirteen offices" (seed: Int) {
+  var rng = random.new(seed)
+  sample = Sample.draw(edit rng, max_offices: 13)
+  agreed = Outcome.draw(edit rng, sample).agreed
+  expect printed_lines(sample, agreed) == sample.bulletin(agreed)
 }

@@ -101,6 +101,179 @@ test "a liar that alone measures a district can't have it called normal" with sc
   })
 }
 
+test "a district is unconfirmed once one of its two reports is left out" with scenarios {
+  with_tool(() => {
+    expect run_command("in --silent East") == CommandResult {
+      stdout: """
+        Agreed reports (3 of 4)
+          North  Highveld 31.5 mm, Riverbend 102.0 mm
+          South  Saltpan 7.0 mm, Thornbush 36.0 mm, Coastal 151.0 mm
+          West   Highveld 35.0 mm, Far Ridge 12.4 mm
+
+        Reports left out
+          East
+
+        District warnings
+          Highveld   warning    31.5 mm, 35% of normal, from North
+          Saltpan    emergency  7.0 mm, 17% of normal, from South
+          Thornbush  watch      36.0 mm, 65% of normal, from South
+          Far Ridge  emergency  12.4 mm, 17% of normal, from West
+
+        Normal rainfall
+          none
+
+        Unconfirmed areas
+          Riverbend  unconfirmed  102.0 mm, 85% of normal, from North (1 of the 2 figures needed)
+          Coastal    unconfirmed  151.0 mm, 107% of normal, from South (1 of the 2 figures needed)
+
+        Uncovered areas
+          none
+
+        Simulation (seed 1)
+          All 3 honest offices agreed. 564 messages were sent.
+          East was silent.
+
+        """,
+    }
+  })
+}
+
+// Writes a survey with the offices A to E, and then these.
+fn write_survey_with(more_offices: Str) {
+  scenarios.write_file(
+    "survey",
+    """
+      \{
+        "normal_mm": \{"Hill": 100, "Vale": 100, "Moor": 100, "Dune": 100, "Reef": 100},
+        "offices": \{
+          "A": \{"Hill": 75},
+          "B": \{"Hill": 80, "Vale": 90},
+          "C": \{"Vale": 90},
+          "D": \{"Moor": 75},
+          "E": \{"Dune": 74.9},
+          {more_offices}
+        }
+      }
+      """,
+  )
+}
+
+test "six offices need two figures" with scenarios {
+  with_tool(() => {
+    write_survey_with(`"F": {"Moor": 76}`)
+    expect run_command("survey") == CommandResult {
+      stdout: """
+        Agreed reports (6 of 6)
+          A  Hill 75.0 mm
+          B  Hill 80.0 mm, Vale 90.0 mm
+          C  Vale 90.0 mm
+          D  Moor 75.0 mm
+          E  Dune 74.9 mm
+          F  Moor 76.0 mm
+
+        Reports left out
+          none
+
+        District warnings
+          Dune  watch  74.9 mm, 74% of normal, from E
+
+        Normal rainfall
+          Hill  normal  75.0 mm, 75% of normal, from A
+          Vale  normal  90.0 mm, 90% of normal, from B
+          Moor  normal  75.0 mm, 75% of normal, from D
+
+        Unconfirmed areas
+          none
+
+        Uncovered areas
+          Reef  unknown  no office measures it
+
+        Simulation (seed 1)
+          All 6 honest offices agreed. 2,148 messages were sent.
+
+        """,
+    }
+  })
+}
+
+test "seven offices need three figures" with scenarios {
+  with_tool(() => {
+    write_survey_with(`"F": {}, "G": {"Hill": 120}`)
+    expect run_command("survey") == CommandResult {
+      stdout: """
+        Agreed reports (7 of 7)
+          A  Hill 75.0 mm
+          B  Hill 80.0 mm, Vale 90.0 mm
+          C  Vale 90.0 mm
+          D  Moor 75.0 mm
+          E  Dune 74.9 mm
+          F  no figures
+          G  Hill 120.0 mm
+
+        Reports left out
+          none
+
+        District warnings
+          Dune  watch  74.9 mm, 74% of normal, from E
+
+        Normal rainfall
+          Hill  normal  75.0 mm, 75% of normal, from A
+
+        Unconfirmed areas
+          Vale  unconfirmed  90.0 mm, 90% of normal, from B (2 of the 3 figures needed)
+          Moor  unconfirmed  75.0 mm, 75% of normal, from D (1 of the 3 figures needed)
+
+        Uncovered areas
+          Reef  unknown  no office measures it
+
+        Simulation (seed 1)
+          All 7 honest offices agreed. 3,360 messages were sent.
+
+        """,
+    }
+  })
+}
+
+test "seven offices still need three figures when two are left out" with scenarios {
+  with_tool(() => {
+    write_survey_with(`"F": {}, "G": {"Hill": 120}`)
+    expect run_command("survey --silent F --silent G") == CommandResult {
+      stdout: """
+        Agreed reports (5 of 7)
+          A  Hill 75.0 mm
+          B  Hill 80.0 mm, Vale 90.0 mm
+          C  Vale 90.0 mm
+          D  Moor 75.0 mm
+          E  Dune 74.9 mm
+
+        Reports left out
+          F
+          G
+
+        District warnings
+          Dune  watch  74.9 mm, 74% of normal, from E
+
+        Normal rainfall
+          none
+
+        Unconfirmed areas
+          Hill  unconfirmed  75.0 mm, 75% of normal, from A (2 of the 3 figures needed)
+          Vale  unconfirmed  90.0 mm, 90% of normal, from B (2 of the 3 figures needed)
+          Moor  unconfirmed  75.0 mm, 75% of normal, from D (1 of the 3 figures needed)
+
+        Uncovered areas
+          Reef  unknown  no office measures it
+
+        Simulation (seed 1)
+          All 5 honest offices agreed. 2,394 messages were sent.
+          F was silent.
+          G was silent.
+
+        """,
+    }
+  })
+}
+
 // Runs the command on a drawn survey, with one office that misbehaves and perhaps one that's slow.
 fn expect_model_bulletin(behavior: Behavior, seed: Int) {
   var rng = random.new(seed)

@@ -11,7 +11,9 @@ pub data Sample { normals: List<Figure>, stations: List<Station> }
 // Offices list any of the districts, in any order. Figures are often tied, or beside a threshold.
 pub fn Sample.draw(edit rng: random.Rng, max_offices: Int) -> Sample {
   var normals = List<Figure>()
-  names: List<Text> = ["Hill", "hill", "Far Hill", "Vale", "Île", "normal", "unknown"]
+  names: List<Text> = [
+    "Hill", "hill", "Far Hill", "Vale", "Île", "normal", "unknown", "unconfirmed",
+  ]
   for district in rng.sample(names, rng.below(names.size + 1)) {
     normals.push(Figure { district, tenths: rng.between(1, 2000) })
   }

@@ -2,12 +2,16 @@
 # Runs the built program, $PROGRAM, on a large region. It starts in an empty folder.
 set -e
 
-# 40 offices, each of which measures a district of its own at 30% of normal.
+# 40 offices, each of which measures a district of its own at 30% of normal. The last 14, which
+# is f + 1, also measure Wide as normal, and the last 13 Narrow.
 awk 'BEGIN {
   printf "{\"normal_mm\": {"
   for (i = 1; i <= 40; i++) printf "%s\"district%d\": 100", (i > 1 ? "," : ""), i
-  printf "}, \"offices\": {"
-  for (i = 1; i <= 40; i++) printf "%s\"office%d\": {\"district%d\": 30}", (i > 1 ? "," : ""), i, i
+  printf ", \"Wide\": 100, \"Narrow\": 100}, \"offices\": {"
+  for (i = 1; i <= 40; i++) {
+    printf "%s\"office%d\": {\"district%d\": 30", (i > 1 ? "," : ""), i, i
+    printf "%s%s}", (i > 26 ? ", \"Wide\": 90" : ""), (i > 27 ? ", \"Narrow\": 90" : "")
+  }
   print "}}"
 }' > survey.json
 
@@ -26,7 +30,9 @@ expect_lines() {
 expect_lines 1 '^Agreed reports \(27 of 40\)$'
 expect_lines 27 'warning +30.0 mm, 30% of normal'
 expect_lines 13 'unknown +no agreed figure'
-expect_lines 0 ' normal  '
+expect_lines 1 ' normal  '
+expect_lines 1 '^  Wide  normal  '
+expect_lines 1 '^  Narrow  unconfirmed  .*\(13 of the 14 figures needed\)$'
 
 # Every kind of fault at once, twice over, since a seed repeats its run.
 faults="$(options silent 1 3) $(options conflicting 4 8) $(options erratic 9 13)"
