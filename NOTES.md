@@ -1,23 +1,7 @@
 # Notes
 
 ## Open questions about the spec
-- **Does "one faulty office in four" mean exactly four offices?** The program takes any number n
-  from 4 up, and tolerates f = (n - 1) / 3 faulty ones, rounded down. That's at least one in
-  each full four. A bulletin has at least n - f reports, which is three of four.
-- **What is a drought?** The spec gives no scale. Rainfall below 75% of the district's normal is a
-  watch, below 50% a warning, and below 25% an emergency.
-- **What if two included reports differ about a district?** The driest figure counts. So a faulty
-  office can raise a false alarm, but can't hide a drought that another included report shows.
-- **May the network know the coin?** Rule 7 takes it that it doesn't. The simulated coin follows from
-  the seed, and a network that worked it out could, with one faulty office, keep a vote going for as
-  long as it liked. The other rules hold even then.
-- **Is whoever writes the input file trusted with names?** They are, and no office can add one. So
-  "Coastal" with a Latin a and with a Cyrillic one are two districts, which may be printed as normal
-  and as unknown, and a name may imitate a row's columns. The alternative is a fixed alphabet for
-  names, which would refuse some real ones.
-- **Must an office withstand a flood?** It doesn't. It keeps all that it hears, so a million junk
-  votes from one faulty office cost it about 200 MB. The command's faults send few. A limit on
-  rounds would bound that, but could leave a vote unfinished, against rule 7.
+None.
 
 ## Rules that must always hold
 These hold while at most f offices are faulty, in whatever order messages arrive.
@@ -28,7 +12,8 @@ These hold while at most f offices are faulty, in whatever order messages arrive
 5. A district with no included report is marked unknown, and never unconfirmed or normal.
 6. A district that any included report shows to be dry is among the warnings, however few offices
    measure it.
-7. If their messages arrive in the end, all honest offices finish, with no deadline.
+7. If their messages arrive in the end, all honest offices finish, with no deadline. The network
+   is taken not to know the coin. The other rules hold even if it does.
 8. A district is called normal only if an honest office really measured at least 75% of normal there.
 
 ## Other rules
@@ -40,6 +25,9 @@ These hold while at most f offices are faulty, in whatever order messages arrive
   invisible characters or in how an accent is encoded, since a reader couldn't tell their lines apart.
 - So is a name with a blank that isn't a space, such as a braille blank or a Hangul filler, and an
   office named "none" in any case, which would read as an empty list of reports left out.
+- Beyond that, whoever writes the input is trusted with names, and there's no fixed alphabet. So
+  "Coastal" with a Latin a and with a Cyrillic one are two districts, and a name may imitate a row.
+- A figure may be quoted, as in "5.5".
 - An office may have no figures. Its report still counts toward the n - f.
 - A report that lacks a district's figure doesn't count toward that district's f + 1.
 - Every section is always printed, and says "none" if it's empty.
@@ -48,3 +36,4 @@ These hold while at most f offices are faulty, in whatever order messages arrive
 - Reports and districts are printed in the input's order. Of equally dry figures, the first office's
   is shown. Percentages are rounded down.
 - A false report has the district's normal where rainfall was below it, and 0 everywhere else.
+- Output that can't be written may exit with 101.

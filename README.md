@@ -71,6 +71,8 @@ repetition or loss of messages, and whatever the faulty offices say (src/agreeme
 - If an honest office's report is included, it has the figures that the office filed.
 - No honest office votes against a report until n - f reports have won their votes, and a report
   that has won is included by every office that finishes.
+- A district's row is under normal rainfall only if an honest office really measured at least 75% of
+  normal there (src/trust.stet). That holds of the reports that the command makes its bulletin from.
 
 The offices can't get stuck, with the same faults (src/progress.stet, src/luck.stet):
 - Once no message between honest offices is still on its way, every honest office has finished.
@@ -90,11 +92,13 @@ src/bulletin.stet):
 - If the input is accepted, each office files the figures that its JSON gives, and a district is
   judged by exactly those that were filed under its name.
 - Each office has one row, under the agreed reports if it's included, and otherwise those left out.
-- Each district has one row, with its name and its level, in the input's order.
+- Each district has one row, with its name and its status, in the input's order.
 - A district that no included report has a figure for is among the uncovered areas, marked unknown,
   and no other is.
-- Any other district gets the level of its driest agreed figure. It's among the warnings if one of
-  them is below 75%, and otherwise under normal rainfall.
+- A district with an agreed figure below 75% is among the warnings, with the level of its driest,
+  however few offices measure it.
+- Any other district is under normal rainfall if at least f + 1 different offices have an agreed
+  figure for it, and otherwise among the unconfirmed areas, marked unconfirmed.
 
 ## What's checked on every run
 
@@ -106,19 +110,25 @@ covers a simulator that lost a message which an office needed.
 - That the votes do run out. It takes a fair coin, and a network that doesn't use the seed to
   predict it. Tests play random lies from any f offices against seven hostile schedules. One of
   those does predict the coin, and tries to keep a vote split for its first five rounds.
-- Turning the rows into text: the titles, the columns, and the figures, percentages and sources that
-  are shown. The whole bulletin is compared with a plain model's, on drawn surveys.
+- Turning the rows into text: the titles, the columns, and the figures, percentages, counts and
+  sources that are shown. The whole bulletin is compared with a plain model's, on drawn surveys.
 - Which inputs are accepted and which refused, the options, the trace and the closing summary.
-- That the command hands the agreed reports to the bulletin, and prints it.
+- That the command hands exactly the agreed reports to the bulletin, and prints it.
 - The simulated network, faults and coin, and that the first delays and lies don't predict the flips.
 
 A run of the command says little about the coin, since with the example, about one seed in 100 or
 fewer splits a round. So tests also run its faults behind the hostile schedules, and keep six seeds
 in which the coin decides the bulletin, such as `--seed 54`.
 
-Agreement doesn't make figures true: a liar's report may be included, in the same false version
-everywhere. And an office keeps what it hears, so on a real network, one that sent junk without end
-would have to be rate limited.
+## Limits
+
+- Agreement doesn't make figures true: a liar's report may be included, in the same false version
+  everywhere. It can raise a false alarm, or leave a dry district unconfirmed if no other included
+  report shows the drought. The figure in any row may be the liar's.
+- The network mustn't know the coin. One that worked it out from the seed could, with one faulty
+  office, keep a vote going for as long as it liked, though offices would never disagree.
+- An office doesn't withstand a flood. It keeps all that it hears, so a million junk votes cost it
+  about 200 MB. On a real network, senders would have to be rate limited.
 
 ## Where things are
 
@@ -130,4 +140,5 @@ would have to be rate limited.
 | warrant, duty, history | What an office may say, what it must, and the region's invariant |
 | agreement | The proofs that offices agree |
 | progress, rounds, luck | The proofs that they can't get stuck |
+| trust | The proof that a liar can't make a district normal |
 | survey, district, bulletin, transcript, main | The command |
