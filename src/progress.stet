@@ -221,6 +221,7 @@ proof fn enough_win(record: History, office: OfficeId) {
     prove every author in 0..record.group.size {
       if record.is_honest(author) { duty.knows_it_won(inbox, author) }
     } by {
+      // Its vote has ended, one way or the other.
       accepted_vote_ends(record, author, office)
     }
 
