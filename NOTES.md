@@ -15,6 +15,12 @@ These hold while at most f offices are faulty, in whatever order messages arrive
 7. If their messages arrive in the end, all honest offices finish, with no deadline. The network
    is taken not to know the coin. The other rules hold even if it does.
 8. A district is called normal only if an honest office really measured at least 75% of normal there.
+9. From the last record to the next, a dry level in force gets milder only if it's lifted by hand, or
+   an honest office really measured the new level or better there this month.
+10. The level in force is never milder than this month's own, and is normal only if this month's own
+    is. Every dry level in force is printed, as a warning or as kept.
+11. A refused run leaves the saved file as it was, and one that's cut short leaves the old record or
+    the new one, whole.
 
 ## Other rules
 - An office's districts are those that the input gives it figures for, and every office knows them
@@ -37,3 +43,10 @@ These hold while at most f offices are faulty, in whatever order messages arrive
   is shown. Percentages are rounded down.
 - A false report has the district's normal where rainfall was below it, and 0 everywhere else.
 - Output that can't be written may exit with 101.
+- A month of null is malformed. Years run from 0000 to 9999.
+- A record's names follow the input's rules, even for a district that's about to be dropped.
+- Lifting a district twice is the same as lifting it once. `--lift` doesn't excuse a dry district
+  that's missing from the input.
+- `--save` onto the input is refused by any name that leads to it, such as a link.
+- Refusals come before the trace. The record is written after the trace and before the bulletin, so
+  a run that can't write it may have printed a trace.
