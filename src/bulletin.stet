@@ -32,7 +32,8 @@ pub fn text(survey: Survey, subset: Subset) -> Text {
     section("Unconfirmed areas", districts.unconfirmed),
     section("Uncovered areas", districts.uncovered),
   ]
-  sections.join("\n")
+  heading = if survey.month is some(month) { "Bulletin for {month}\n\n" } else { "" }
+  heading + sections.join("\n")
 }
 
 // Whether this office's report is included, with a figure that was filed for this district. This

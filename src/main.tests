@@ -372,3 +372,17 @@ test "a mistake is refused, and no bulletin is printed" with scenarios {
     expect run_command("--help").stdout.contains("--conflicting OFFICE")
   })
 }
+
+// The example's figures, for this month.
+fn example_for(month: Str) -> Text { "\{\"month\": \"{month}\",{example[1..]}" }
+
+test "a month adds a heading after the trace, and changes nothing else" with scenarios {
+  with_tool(() => {
+    scenarios.write_file("2026-11", example_for("2026-11"))
+    plain = run_command("in --erratic West").stdout
+    traced = run_command("in --erratic West --trace").stdout
+    trace = traced.strip_suffix(plain) else panic("the bulletin comes last")
+    expect run_command("2026-11 --erratic West --trace")
+      == CommandResult { stdout: "{trace}Bulletin for 2026-11\n\n{plain}" }
+  })
+}

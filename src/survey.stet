@@ -1,20 +1,28 @@
 // The input file: the districts, and what each office measured in its own.
 import json { Json }
+import time { YearMonth }
 import unicode
 import ./bulletin { empty_section }
 import ./district { District, Gauge, NormalRainfall }
 import ./group { Group, OfficeId, min_offices }
 import ./message { Millimeters, Report }
 
-data SurveyFile is Json {
+data SurveyFile {
+  month: YearMonth?,
   normal_mm: Map<Text, NormalRainfall>,
   offices: Map<Text, Map<Text, Millimeters>>,
 }
 
+SurveyFile is Json { null_is_none = false }
+
 // `districts` has a position in the survey's list for each figure in the report.
 pub data Filing { name: Text, districts: List<Size>, report: Report }
 
-pub type Survey { pub readonly districts: List<District>, pub readonly offices: List<Filing> }
+pub type Survey {
+  pub readonly month: YearMonth?,
+  pub readonly districts: List<District>,
+  pub readonly offices: List<Filing>,
+}
   // A district's gauges are exactly the figures that were filed for it.
   claim gauges_are_filed(@districts, @offices) and filings_are_gauged(@districts, @offices)
 
@@ -44,9 +52,10 @@ spec fn filings_are_gauged(districts: [District], offices: [Filing]) -> Bool {
   }
 }
 
-// Whether the survey has the file's districts and offices in its order, and nothing else.
+// Whether the survey has the file's month, its districts and offices in order, and nothing else.
 spec fn Survey.is_from(self, file: SurveyFile) -> Bool {
-  has_normals(@districts, file.normal_mm)
+  @month == file.month
+    and has_normals(@districts, file.normal_mm)
     and @offices.size == file.offices.size
     and every office, entry in file.offices.entry_list() {
       @offices[office].name == entry.key
@@ -134,7 +143,7 @@ fn Survey.from_file(file: SurveyFile) -> Survey {
     offices.push(filing)
   }
 
-  Survey { districts, offices }
+  Survey { month: file.month, districts, offices }
 }
 
 // `positions` says where each district is in the survey's list.

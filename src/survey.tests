@@ -113,3 +113,20 @@ test "an office can't be named none, which would say that no report was left out
   expect problem(`{"normal_mm": {}, "offices": {"N": {}, "E": {}, "S": {}, "none": {}}}`)
     == `an office named "none" would read as an empty list`
 }
+
+fn problem_with_month(month: Str) -> Text {
+  problem(
+    `{"normal_mm": {}, "offices": {"N": {}, "E": {}, "S": {}, "W": {}}, "month": ` + "{month}}"
+  )
+}
+
+test "a month is written as YYYY-MM" {
+  expect problem_with_month(each(`"2026-12"`, `"0000-01"`, `"9999-12"`)) == "none"
+  for month in ["", "2026-1", "26-12", "2026-00", "2026-13", "2026-12-01", " 2026-12", "+026-12"] {
+    expect problem_with_month(json.quote(month))
+      == "month must be a year and month, such as 2026-01"
+  }
+
+  expect problem_with_month("202612") == "month must be a string"
+  expect problem_with_month("null") == "month is null"
+}
