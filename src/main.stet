@@ -3,6 +3,7 @@ import cli
 import io
 import system
 import ./bulletin
+import ./edition { Edition }
 import ./faults { Behavior, Player }
 import ./simulation { Run }
 import ./survey { Invalid, Survey }
@@ -18,6 +19,7 @@ data Options {
   slow: List<Text>,         // this office is honest, but its messages are very late
   seed: Int = 1,            // decides the delays, the coin and the lies
   trace: Bool,              // first print each message, with the tick at which it arrives
+  save: cli.File?,          // write the levels in force to this record
 }
 
 Options is cli.Cli {
@@ -26,6 +28,7 @@ Options is cli.Cli {
   conflicting as "--conflicting OFFICE"
   erratic as "--erratic OFFICE"
   slow as "--slow OFFICE"
+  save as "--save FILE"
 }
 
 // Gives each office the behavior that the options ask for.
@@ -65,6 +68,23 @@ fn assign(edit players: List<Player>, survey: Survey, names: [Text], behavior: B
   }
 }
 
+// It's none if the run has nothing to do with records.
+fn plan_edition(survey: Survey, options: Options) -> Edition? {
+  if options.save is none { return none }
+  month = survey.month else fail Invalid { reason: "--save needs the survey to give its month" }
+  Edition { month }
+}
+
+// Where the record is to be saved, if anywhere.
+fn find_destination(options: Options) -> Path? {
+  path = (try options.save).path()
+  if io.is_same_file(path, options.file.path()) {
+    fail Invalid { reason: "--save would overwrite the input file, {options.file}" }
+  }
+
+  path
+}
+
 // What only the simulator knows. No office can tell which of the others are faulty.
 fn summary(survey: Survey, players: [Player], run: Run, seed: Int) -> Text {
   honest = players.count(player => not player.behavior.is_faulty)
@@ -99,10 +119,18 @@ fn main() -> u8 {
   source = io.read(options.file.path()) catch e { return refuse("{e}") }
   survey = Survey.parse(source) catch e { return refuse(e.reason) }
   players = cast(survey, options) catch e { return refuse(e.reason) }
+  destination = find_destination(options) catch e { return refuse("{e}") }
+  edition = plan_edition(survey, options) catch e { return refuse("{e}") }
 
   run = simulation.run(players, options.seed, envelope => {
     if options.trace { Console.print(transcript.line(survey, envelope)) }
   })
+
+  if destination is some(path) and edition is some(current) {
+    io.save(path, current.record(survey, run.subset).encode()) catch e {
+      return refuse("the record can't be written: {e}")
+    }
+  }
 
   Console.print(bulletin.text(survey, run.subset))
   Console.print(summary(survey, players, run, options.seed).trim_end())

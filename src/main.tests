@@ -1,4 +1,5 @@
 // These tests run the real main on a simulated machine.
+import json
 import random
 import server/scenarios { CommandResult, run_command }
 import ./coin { Coin }
@@ -384,5 +385,55 @@ test "a month adds a heading after the trace, and changes nothing else" with sce
     trace = traced.strip_suffix(plain) else panic("the bulletin comes last")
     expect run_command("2026-11 --erratic West --trace")
       == CommandResult { stdout: "{trace}Bulletin for 2026-11\n\n{plain}" }
+  })
+}
+
+// A saved record as another program would read it: its month, and then a line for each district.
+fn saved_lines(path: Str) -> List<Text> {
+  text = scenarios.read_file(path) else panic("no record was saved")
+  saved = json.parse(text)
+  var lines: List<Text> = [saved.at("month").text()]
+  for member in saved.at("districts").entries() {
+    entry = member.value
+    lines.push("{member.name}: {entry.at("level").text()} since {entry.at("since").text()}")
+  }
+
+  lines
+}
+
+test "a saved record has every district's level, in the input's order" with scenarios {
+  with_tool(() => {
+    scenarios.write_file("2026-11", example_for("2026-11"))
+    expect run_command("2026-11 --silent West --save record")
+      == run_command("2026-11 --silent West")
+    expect saved_lines("record") == [
+      "2026-11",
+      "Highveld: warning since 2026-11",
+      "Riverbend: normal since 2026-11",
+      "Saltpan: emergency since 2026-11",
+      "Thornbush: watch since 2026-11",
+      "Coastal: unconfirmed since 2026-11",
+      "Far Ridge: unknown since 2026-11",
+    ]
+  })
+}
+
+test "a save is refused without a month, or onto the input" with scenarios {
+  with_tool(() => {
+    scenarios.write_file("dated", example_for("2026-11"))
+    expect run_command("in --trace --save record")
+      == refusal("--save needs the survey to give its month")
+    expect run_command("dated --trace --save {each("dated", "./dated")}")
+      == refusal(`--save would overwrite the input file, dated`)
+    expect scenarios.read_file("record") is none
+    expect scenarios.read_file("dated") == example_for("2026-11")
+  })
+}
+
+test "no bulletin is printed if its record can't be written" with scenarios {
+  with_tool(() => {
+    scenarios.write_file("dated", example_for("2026-11"))
+    expect run_command("dated --save nowhere/record")
+      == refusal(`the record can't be written: "nowhere/record": no such file or folder`)
   })
 }

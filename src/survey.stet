@@ -91,6 +91,10 @@ proof fn no_district_is_filed_twice(
 
 pub data Invalid { reason: Text }
 
+pub Invalid is Shown {
+  fn text(self) -> Text { @reason }
+}
+
 pub fn Survey.parse(source: [u8]) -> Survey {
   claim if succeeds {
     json.decode_strict<SurveyFile>(source) returns file and result.is_from(file)
