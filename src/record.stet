@@ -1,6 +1,7 @@
 // The levels that a bulletin leaves in force, as they're saved for later months and other programs.
 import json { Json }
 import time { YearMonth }
+import ./survey { Invalid, check_names }
 
 // The levels that rainfall can have, and the two that say there were too few figures to tell.
 pub table Rating | severity: Int {
@@ -19,3 +20,21 @@ pub data Record { month: YearMonth, districts: Map<Text, Entry> }
 pub Record is Json { is_saved = true }
 
 pub fn Record.encode(self) -> Text { json.pretty(json.encode(self)) + "\n" }
+
+pub fn Record.parse(source: [u8]) -> Record {
+  record = json.decode_strict<Record>(source) catch e {
+    if e.path.is_empty() { fail Invalid { reason: "the record {e}" } }
+    fail malformed("{e.path} {e.reason}")
+  }
+
+  check_names(record.districts.keys()) catch e { fail malformed(e.reason) }
+  for name, entry in record.districts {
+    if entry.since > record.month {
+      fail malformed("districts.{name}.since is {entry.since}, after its month, {record.month}")
+    }
+  }
+
+  record
+}
+
+fn malformed(reason: Str) -> Invalid { Invalid { reason: "in the record, {reason}" } }

@@ -196,7 +196,7 @@ fn check_office_names(names: [Text]) {
 
 // A name with a line break in it could pass for a line of the bulletin, and of two districts that
 // look alike, the normal one could be taken for the unknown one.
-fn check_names(names: [Text]) {
+pub fn check_names(names: [Text]) {
   var by_look = Map<Text, Text>()
   for name in names {
     look = as_seen(name)
