@@ -2,6 +2,7 @@
 // beforehand, so offices that agree on the reports print the same bulletin.
 import unicode
 import ./district { District, Gauge, Reading, Status, figure, figures_needed }
+import ./edition { Edition }
 import ./message { Report }
 import ./subset { Subset }
 import ./survey { Filing, Survey, is_by_office }
@@ -21,17 +22,22 @@ pub data DistrictRows {
   uncovered: List<Row>,
 }
 
-pub fn text(survey: Survey, subset: Subset) -> Text {
+pub fn text(survey: Survey, subset: Subset, edition: Edition? = none) -> Text {
   reports = report_rows(survey, subset)
   districts = district_rows(survey, subset)
-  sections: List<Text> = [
+  var sections: List<Text> = [
     section("Agreed reports ({reports.included.size} of {survey.offices.size})", reports.included),
     section("Reports left out", reports.left_out),
     section("District warnings", districts.warnings),
-    section("Normal rainfall", districts.normal),
-    section("Unconfirmed areas", districts.unconfirmed),
-    section("Uncovered areas", districts.uncovered),
   ]
+  if edition is some(current) and current.last is not none {
+    sections.push(section("Warnings kept in force", kept_rows(survey, subset, current)))
+  }
+
+  sections.push(section("Normal rainfall", districts.normal))
+  sections.push(section("Unconfirmed areas", districts.unconfirmed))
+  sections.push(section("Uncovered areas", districts.uncovered))
+
   heading = if survey.month is some(month) { "Bulletin for {month}\n\n" } else { "" }
   heading + sections.join("\n")
 }
@@ -203,6 +209,18 @@ proof fn gauges_count_offices(gauges: [Gauge], subset: Subset, office_count: Siz
   }
 }
 
+pub fn kept_rows(survey: Survey, subset: Subset, edition: Edition) -> List<Row> {
+  var rows = List<Row>()
+  for district in survey.districts {
+    ruling = edition.ruling(district, survey.group(), subset)
+    if ruling.basis != :kept { continue }
+    shortfall = shortfall_text(survey, district.figure_count(subset))
+    rows.push([district.name, ruling.level.name, "since {ruling.since} ({shortfall} to ease it)"])
+  }
+
+  rows
+}
+
 pub fn figures_text(survey: Survey, filing: Filing, report: Report) -> Text {
   var parts = List<Text>()
   for position, at in filing.districts {
@@ -225,8 +243,12 @@ fn unconfirmed_row(
   figure_count: Size,
   reading: Reading,
 ) -> Row {
-  shortfall = "{figure_count} of the {figures_needed(survey.group())} figures needed"
+  shortfall = shortfall_text(survey, figure_count)
   [district.name, "unconfirmed", "{reading_text(survey, district, reading)} ({shortfall})"]
+}
+
+fn shortfall_text(survey: Survey, figure_count: Size) -> Text {
+  "{figure_count} of the {figures_needed(survey.group())} figures needed"
 }
 
 fn reading_text(survey: Survey, district: District, reading: Reading) -> Text {

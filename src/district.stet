@@ -17,7 +17,8 @@ pub data Reading { office: OfficeId, rainfall: Millimeters }
 // An unknown or unconfirmed district has no level, so it can't be mistaken for a normal one.
 pub type Status = unknown | unconfirmed(figure_count: Size, Reading) | measured(Level, Reading)
 
-// How many agreed figures it takes to call a district normal: enough to include an honest one.
+// How many agreed figures it takes to call a district normal, or to ease its level: enough to
+// include an honest one.
 pub fn figures_needed(group: Group) -> Size { group.max_faulty() + 1 }
 
 spec fn is_level_of(level: Level, rainfall: Int, normal: Int) -> Bool {
@@ -66,21 +67,25 @@ pub fn District.status(self, group: Group, subset: Subset) -> Status {
     }
   }
 
-  var driest: Reading? = none, figure_count = 0
+  var driest: Reading? = none
   for gauge in @gauges {
     rainfall = figure(subset, gauge) else continue
-    figure_count += 1
     if driest is some(reading) and reading.rainfall <= rainfall { continue }
     driest = Reading { office: gauge.office, rainfall }
   }
 
   reading = driest else return :unknown
   level = level_for(@percent_of_normal(reading.rainfall))
+  figure_count = @figure_count(subset)
   if level == :normal and figure_count < figures_needed(group) {
     return :unconfirmed(figure_count, reading)
   }
 
   :measured(level, reading)
+}
+
+pub fn District.figure_count(self, subset: Subset) -> Size {
+  @gauges.count(gauge => figure(subset, gauge) is not none)
 }
 
 // It's none if the report is left out, or if a faulty office made it too short.

@@ -1,11 +1,41 @@
 // One month's edition of the bulletin, and the levels that it puts in force.
 import time { YearMonth }
-import ./district { Status }
+import ./district { District, Status, figures_needed }
+import ./group { Group }
 import ./record { Entry, Rating, Record }
 import ./subset { Subset }
-import ./survey { Survey }
+import ./survey { Invalid, Survey }
 
-pub data Edition { month: YearMonth }
+// `last` is the record that it follows on from.
+pub type Edition { pub readonly month: YearMonth, pub readonly last: Record? }
+
+pub fn Edition.new(survey: Survey, take last: Record?) -> Edition {
+  month = survey.month
+    else fail Invalid { reason: "--save and --last need the survey to give its month" }
+
+  if last is some(record) {
+    if record.month >= month {
+      fail Invalid {
+        reason: "the record's month, {record.month}, isn't before the survey's, {month}",
+      }
+    }
+
+    check_no_warning_is_lost(survey, record)
+  }
+
+  Edition { month, last }
+}
+
+fn check_no_warning_is_lost(survey: Survey, last: Record) {
+  names = Set.of(survey.districts.map(district => district.name))
+  for name, entry in last.districts {
+    if entry.level.is_dry() and not names.has(name) {
+      fail Invalid {
+        reason: "the record has \"{name}\" at {entry.level.name}, but it isn't in normal_mm",
+      }
+    }
+  }
+}
 
 // The level that this month's figures give by themselves.
 pub table own_level(status: Status) -> Rating {
@@ -17,11 +47,34 @@ pub table own_level(status: Status) -> Rating {
   :unknown                 => :unknown
 }
 
+// Why a level is in force: it's this month's own, or it's kept from the last record.
+pub type Basis = own | kept
+
+pub data Ruling { level: Rating, since: YearMonth, basis: Basis }
+
+// Decides a district's level in force.
+pub fn Edition.ruling(self, district: District, group: Group, subset: Subset) -> Ruling {
+  own = own_level(district.status(group, subset))
+  fresh = Ruling { level: own, since: @month, basis: :own }
+  recorded = @recorded(district.name) else return fresh
+  if own == recorded.level { return Ruling { ..fresh, since: recorded.since } }
+
+  // Only a dry level has any that are milder. With so few figures, they could all be lies.
+  if own.is_milder_than(recorded.level) and district.figure_count(subset) < figures_needed(group) {
+    return Ruling { level: recorded.level, since: recorded.since, basis: :kept }
+  }
+
+  fresh
+}
+
+// What the last record says of this district.
+pub fn Edition.recorded(self, name: Str) -> Entry? { try (try @last).districts.get(name) }
+
 pub fn Edition.record(self, survey: Survey, subset: Subset) -> Record {
   var districts = Map<Text, Entry>()
   for district in survey.districts {
-    level = own_level(district.status(survey.group(), subset))
-    districts[district.name] = Entry { level, since: @month }
+    ruling = @ruling(district, survey.group(), subset)
+    districts[district.name] = Entry { level: ruling.level, since: ruling.since }
   }
 
   Record { month: @month, districts }

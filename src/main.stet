@@ -5,6 +5,7 @@ import system
 import ./bulletin
 import ./edition { Edition }
 import ./faults { Behavior, Player }
+import ./record { Record }
 import ./simulation { Run }
 import ./survey { Invalid, Survey }
 import ./transcript
@@ -20,6 +21,7 @@ data Options {
   seed: Int = 1,            // decides the delays, the coin and the lies
   trace: Bool,              // first print each message, with the tick at which it arrives
   save: cli.File?,          // write the levels in force to this record
+  last: cli.File?,          // follow on from this record of an earlier month
 }
 
 Options is cli.Cli {
@@ -29,6 +31,7 @@ Options is cli.Cli {
   erratic as "--erratic OFFICE"
   slow as "--slow OFFICE"
   save as "--save FILE"
+  last as "--last FILE"
 }
 
 // Gives each office the behavior that the options ask for.
@@ -70,9 +73,9 @@ fn assign(edit players: List<Player>, survey: Survey, names: [Text], behavior: B
 
 // It's none if the run has nothing to do with records.
 fn plan_edition(survey: Survey, options: Options) -> Edition? {
+  if options.last is some(file) { return Edition(survey, Record.parse(io.read(file.path()))) }
   if options.save is none { return none }
-  month = survey.month else fail Invalid { reason: "--save needs the survey to give its month" }
-  Edition { month }
+  Edition(survey, none)
 }
 
 // Where the record is to be saved, if anywhere.
@@ -109,7 +112,7 @@ fn refuse(message: Str) -> u8 { io.report(2, "bulletin: {system.unquoted_line(me
 
 fn main() -> u8 {
   // `trust.normal_rows_are_witnessed` applies to the bulletin that gets printed.
-  claim before bulletin.text(input, agreed) {
+  claim before bulletin.text(input, agreed, _) {
     any cast(_, _) returned offices {
       trust.has_few_lies(input, agreed, offices.map(player => player.behavior.is_faulty))
     }
@@ -132,7 +135,7 @@ fn main() -> u8 {
     }
   }
 
-  Console.print(bulletin.text(survey, run.subset))
+  Console.print(bulletin.text(survey, run.subset, edition))
   Console.print(summary(survey, players, run, options.seed).trim_end())
   0
 }

@@ -422,7 +422,7 @@ test "a save is refused without a month, or onto the input" with scenarios {
   with_tool(() => {
     scenarios.write_file("dated", example_for("2026-11"))
     expect run_command("in --trace --save record")
-      == refusal("--save needs the survey to give its month")
+      == refusal("--save and --last need the survey to give its month")
     expect run_command("dated --trace --save {each("dated", "./dated")}")
       == refusal(`--save would overwrite the input file, dated`)
     expect scenarios.read_file("record") is none
@@ -435,5 +435,90 @@ test "no bulletin is printed if its record can't be written" with scenarios {
     scenarios.write_file("dated", example_for("2026-11"))
     expect run_command("dated --save nowhere/record")
       == refusal(`the record can't be written: "nowhere/record": no such file or folder`)
+  })
+}
+
+test "a warning is kept, with its first month, for as long as there are too few figures to ease it"
+    with scenarios {
+  with_tool(() => {
+    scenarios.write_file("survey", example_for("2026-11"))
+    expect run_command("survey --save record").exit_code == 0
+    for (month, fault, figures) in [
+      ("2026-12", "--silent West", 0),
+      ("2027-01", "--conflicting West --seed 3", 1),
+      ("9999-12", "--silent West", 0),
+    ] {
+      scenarios.write_file("survey", example_for(month))
+      expect run_command("survey {fault} --last record --save record").stdout.contains("""
+        Warnings kept in force
+          Far Ridge  emergency  since 2026-11 ({figures} of the 2 figures needed to ease it)
+
+        Normal rainfall
+        """)
+      expect saved_lines("record") == [
+        month,
+        "Highveld: warning since 2026-11",
+        "Riverbend: normal since 2026-11",
+        "Saltpan: emergency since 2026-11",
+        "Thornbush: watch since 2026-11",
+        "Coastal: unconfirmed since 2026-11",
+        "Far Ridge: emergency since 2026-11",
+      ]
+    }
+  })
+}
+
+// A record for 2026-11 with just this district.
+fn record_with(name: Str, level: Str) -> Text {
+  """
+    \{"month": "2026-11", "districts": \{"{name}": \{"level": "{level}", "since": "2026-10"}}}
+    """
+}
+
+// Not even a trace may be printed, and the saved record has to stay as it was.
+fn expect_refusal(arguments: Str, message: Str) {
+  before = scenarios.read_file("record")
+  expect run_command("{arguments} --trace --save record") == refusal(message)
+  expect scenarios.read_file("record") == before
+}
+
+test "a record that can't be followed is refused" with scenarios {
+  with_tool(() => {
+    for month in ["2025-12", "2026-11", "2026-12"] {
+      scenarios.write_file(month, example_for(month))
+    }
+
+    scenarios.write_file("record", record_with("Saltpan", "watch"))
+    expect run_command("in --last record")
+      == refusal("--save and --last need the survey to give its month")
+    expect_refusal("2026-12 --last x", `"x": no such file or folder`)
+    expect_refusal("2026-12 --last cut", "the record must be JSON, but ends too soon")
+    for month in ["2025-12", "2026-11"] {
+      expect_refusal(
+        "{month} --last record",
+        "the record's month, 2026-11, isn't before the survey's, {month}",
+      )
+    }
+  })
+}
+
+test "a recorded district that the input lacks is refused if it's dry, and otherwise dropped"
+    with scenarios {
+  with_tool(() => {
+    scenarios.write_file("survey", example_for("2026-12"))
+    for level in ["emergency", "warning", "watch"] {
+      scenarios.write_file("record", record_with("Salt Pan", level))
+      expect_refusal(
+        "survey --last record",
+        "the record has \"Salt Pan\" at {level}, but it isn't in normal_mm",
+      )
+    }
+
+    expect run_command("survey --silent West --save fresh").exit_code == 0
+    for level in ["normal", "unconfirmed", "unknown"] {
+      scenarios.write_file("record", record_with("Salt Pan", level))
+      expect run_command("survey --silent West --last record --save record").exit_code == 0
+      expect saved_lines("record") == saved_lines("fresh")
+    }
   })
 }

@@ -13,6 +13,10 @@ pub table Rating | severity: Int {
   unknown        | 0
 }
 
+pub fn Rating.is_dry(self) -> Bool { @severity > 0 }
+
+pub fn Rating.is_milder_than(self, other: Rating) -> Bool { @severity < other.severity }
+
 pub data Entry { level: Rating, since: YearMonth }
 
 pub data Record { month: YearMonth, districts: Map<Text, Entry> }
