@@ -37,6 +37,9 @@ pub fn text(survey: Survey, subset: Subset, edition: Edition? = none) -> Text {
   sections.push(section("Normal rainfall", districts.normal))
   sections.push(section("Unconfirmed areas", districts.unconfirmed))
   sections.push(section("Uncovered areas", districts.uncovered))
+  if edition is some(current) and current.last is some(last) {
+    sections.push(section("Changes since {last.month}", change_rows(survey, subset, current)))
+  }
 
   heading = if survey.month is some(month) { "Bulletin for {month}\n\n" } else { "" }
   heading + sections.join("\n")
@@ -216,6 +219,18 @@ pub fn kept_rows(survey: Survey, subset: Subset, edition: Edition) -> List<Row> 
     if ruling.basis != :kept { continue }
     shortfall = shortfall_text(survey, district.figure_count(subset))
     rows.push([district.name, ruling.level.name, "since {ruling.since} ({shortfall} to ease it)"])
+  }
+
+  rows
+}
+
+fn change_rows(survey: Survey, subset: Subset, edition: Edition) -> List<Row> {
+  var rows = List<Row>()
+  for district in survey.districts {
+    was = edition.last_level(district.name)
+    ruling = edition.ruling(district, survey.group(), subset)
+    change = ruling.change_from(was) else continue
+    rows.push([district.name, change.name, "{was.name} to {ruling.level.name}"])
   }
 
   rows

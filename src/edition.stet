@@ -70,6 +70,17 @@ pub fn Edition.ruling(self, district: District, group: Group, subset: Subset) ->
 // What the last record says of this district.
 pub fn Edition.recorded(self, name: Str) -> Entry? { try (try @last).districts.get(name) }
 
+pub fn Edition.last_level(self, name: Str) -> Rating { @recorded(name)?.level else :unknown }
+
+pub type Change = raised | eased | changed
+
+// It's none if the level in force is still what it was.
+pub fn Ruling.change_from(self, was: Rating) -> Change? {
+  if @level == was { return none }
+  if was.is_milder_than(@level) { return :raised }
+  if @level.is_milder_than(was) { :eased } else { :changed }
+}
+
 pub fn Edition.record(self, survey: Survey, subset: Subset) -> Record {
   var districts = Map<Text, Entry>()
   for district in survey.districts {

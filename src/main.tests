@@ -522,3 +522,150 @@ test "a recorded district that the input lacks is refused if it's dry, and other
     }
   })
 }
+
+test "both new sections say none if nothing is kept and nothing has changed" with scenarios {
+  with_tool(() => {
+    scenarios.write_file("record", record_with("Saltpan", "emergency"))
+    scenarios.write_file(
+      "2026-12",
+      """
+        \{
+          "month": "2026-12",
+          "normal_mm": \{"Saltpan": 40.0},
+          "offices": \{"North": \{"Saltpan": 6.2}, "East": \{}, "South": \{}, "West": \{}}
+        }
+        """,
+    )
+    expect run_command("2026-12 --silent West --last record") == CommandResult {
+      stdout: """
+        Bulletin for 2026-12
+
+        Agreed reports (3 of 4)
+          North  Saltpan 6.2 mm
+          East   no figures
+          South  no figures
+
+        Reports left out
+          West
+
+        District warnings
+          Saltpan  emergency  6.2 mm, 15% of normal, from North
+
+        Warnings kept in force
+          none
+
+        Normal rainfall
+          none
+
+        Unconfirmed areas
+          none
+
+        Uncovered areas
+          none
+
+        Changes since 2026-11
+          none
+
+        Simulation (seed 1)
+          All 3 honest offices agreed. 372 messages were sent.
+          West was silent.
+
+        """,
+    }
+  })
+}
+
+const november: Str = embed "../examples/2026-11.json"
+const december: Str = embed "../examples/2026-12.json"
+
+test "the changes are those of the level in force, so a kept level isn't one" with scenarios {
+  with_tool(() => {
+    scenarios.write_file("2026-11", november)
+    scenarios.write_file("2026-12", december)
+    expect run_command("2026-11 --save record") == CommandResult {
+      stdout: """
+        Bulletin for 2026-11
+
+        Agreed reports (4 of 4)
+          North  Highveld 31.5 mm, Riverbend 102.0 mm
+          East   Riverbend 96.0 mm, Saltpan 6.2 mm
+          South  Saltpan 7.0 mm, Thornbush 36.0 mm, Coastal 151.0 mm
+          West   Highveld 35.0 mm, Far Ridge 12.4 mm
+
+        Reports left out
+          none
+
+        District warnings
+          Highveld   warning    31.5 mm, 35% of normal, from North
+          Saltpan    emergency  6.2 mm, 15% of normal, from East
+          Thornbush  watch      36.0 mm, 65% of normal, from South
+          Far Ridge  emergency  12.4 mm, 17% of normal, from West
+
+        Normal rainfall
+          Riverbend  normal  96.0 mm, 80% of normal, from East
+
+        Unconfirmed areas
+          Coastal  unconfirmed  151.0 mm, 107% of normal, from South (1 of the 2 figures needed)
+
+        Uncovered areas
+          none
+
+        Simulation (seed 1)
+          All 4 honest offices agreed. 708 messages were sent.
+
+        """,
+    }
+
+    expect run_command("2026-12 --silent West --last record --save record") == CommandResult {
+      stdout: """
+        Bulletin for 2026-12
+
+        Agreed reports (3 of 4)
+          North  Highveld 54.0 mm, Riverbend 84.0 mm
+          East   Riverbend 91.0 mm, Saltpan 15.0 mm
+          South  Saltpan 21.0 mm, Thornbush 33.0 mm, Coastal 138.0 mm
+
+        Reports left out
+          West
+
+        District warnings
+          Highveld   watch    54.0 mm, 60% of normal, from North
+          Riverbend  watch    84.0 mm, 70% of normal, from North
+          Saltpan    warning  15.0 mm, 37% of normal, from East
+          Thornbush  watch    33.0 mm, 60% of normal, from South
+
+        Warnings kept in force
+          Highveld   warning    since 2026-11 (1 of the 2 figures needed to ease it)
+          Far Ridge  emergency  since 2026-11 (0 of the 2 figures needed to ease it)
+
+        Normal rainfall
+          none
+
+        Unconfirmed areas
+          Coastal  unconfirmed  138.0 mm, 98% of normal, from South (1 of the 2 figures needed)
+
+        Uncovered areas
+          Far Ridge  unknown  no agreed figure from West
+
+        Changes since 2026-11
+          Riverbend  raised  normal to watch
+          Saltpan    eased   emergency to warning
+
+        Simulation (seed 1)
+          All 3 honest offices agreed. 372 messages were sent.
+          West was silent.
+
+        """,
+    }
+
+    expect saved_lines("record") == [
+      "2026-12",
+      "Highveld: warning since 2026-11",
+      "Riverbend: watch since 2026-12",
+      "Saltpan: warning since 2026-12",
+      "Thornbush: watch since 2026-11",
+      "Coastal: unconfirmed since 2026-11",
+      "Far Ridge: emergency since 2026-11",
+    ]
+  })
+}
