@@ -6,10 +6,14 @@ import ./record { Entry, Rating, Record }
 import ./subset { Subset }
 import ./survey { Invalid, Survey }
 
-// `last` is the record that it follows on from.
-pub type Edition { pub readonly month: YearMonth, pub readonly last: Record? }
+// `last` is the record that it follows on from, and `lifts` names the districts let go by hand.
+pub type Edition {
+  pub readonly month: YearMonth,
+  pub readonly last: Record?,
+  pub readonly lifts: Set<Text>,
+}
 
-pub fn Edition.new(survey: Survey, take last: Record?) -> Edition {
+pub fn Edition.new(survey: Survey, take last: Record?, lifts: [Text]) -> Edition {
   month = survey.month
     else fail Invalid { reason: "--save and --last need the survey to give its month" }
 
@@ -23,7 +27,14 @@ pub fn Edition.new(survey: Survey, take last: Record?) -> Edition {
     check_no_warning_is_lost(survey, record)
   }
 
-  Edition { month, last }
+  edition = Edition { month, last, lifts: Set.of(lifts) }
+  for name in lifts {
+    if not edition.last_level(name).is_dry() {
+      fail Invalid { reason: "--lift names \"{name}\", which isn't dry in the record" }
+    }
+  }
+
+  edition
 }
 
 fn check_no_warning_is_lost(survey: Survey, last: Record) {
@@ -47,8 +58,9 @@ pub table own_level(status: Status) -> Rating {
   :unknown                 => :unknown
 }
 
-// Why a level is in force: it's this month's own, or it's kept from the last record.
-pub type Basis = own | kept
+// Why a level is in force: it's this month's own, it's kept from the last record, or it's this
+// month's own only because the recorded one was lifted.
+pub type Basis = own | kept | lifted
 
 pub data Ruling { level: Rating, since: YearMonth, basis: Basis }
 
@@ -61,6 +73,7 @@ pub fn Edition.ruling(self, district: District, group: Group, subset: Subset) ->
 
   // Only a dry level has any that are milder. With so few figures, they could all be lies.
   if own.is_milder_than(recorded.level) and district.figure_count(subset) < figures_needed(group) {
+    if @lifts.has(district.name) { return Ruling { ..fresh, basis: :lifted } }
     return Ruling { level: recorded.level, since: recorded.since, basis: :kept }
   }
 
@@ -72,11 +85,12 @@ pub fn Edition.recorded(self, name: Str) -> Entry? { try (try @last).districts.g
 
 pub fn Edition.last_level(self, name: Str) -> Rating { @recorded(name)?.level else :unknown }
 
-pub type Change = raised | eased | changed
+pub type Change = raised | eased | lifted | changed
 
 // It's none if the level in force is still what it was.
 pub fn Ruling.change_from(self, was: Rating) -> Change? {
   if @level == was { return none }
+  if @basis == :lifted { return :lifted }
   if was.is_milder_than(@level) { return :raised }
   if @level.is_milder_than(was) { :eased } else { :changed }
 }

@@ -22,6 +22,7 @@ data Options {
   trace: Bool,              // first print each message, with the tick at which it arrives
   save: cli.File?,          // write the levels in force to this record
   last: cli.File?,          // follow on from this record of an earlier month
+  lift: List<Text>,         // let this district's recorded dry level go, even without the figures
 }
 
 Options is cli.Cli {
@@ -32,6 +33,7 @@ Options is cli.Cli {
   slow as "--slow OFFICE"
   save as "--save FILE"
   last as "--last FILE"
+  lift as "--lift DISTRICT"
 }
 
 // Gives each office the behavior that the options ask for.
@@ -73,9 +75,13 @@ fn assign(edit players: List<Player>, survey: Survey, names: [Text], behavior: B
 
 // It's none if the run has nothing to do with records.
 fn plan_edition(survey: Survey, options: Options) -> Edition? {
-  if options.last is some(file) { return Edition(survey, Record.parse(io.read(file.path()))) }
+  if options.last is some(file) {
+    return Edition(survey, Record.parse(io.read(file.path())), options.lift)
+  }
+
+  if not options.lift.is_empty() { fail Invalid { reason: "--lift needs --last" } }
   if options.save is none { return none }
-  Edition(survey, none)
+  Edition(survey, none, [])
 }
 
 // Where the record is to be saved, if anywhere.
