@@ -50,3 +50,5 @@ These hold while at most f offices are faulty, in whatever order messages arrive
 - `--save` onto the input is refused by any name that leads to it, such as a link.
 - Refusals come before the trace. The record is written after the trace and before the bulletin, so
   a run that can't write it may have printed a trace.
+- If the `--save` file changes during a run, as when another run saves to it, the record counts as
+  one that can't be written. The other's is left in place.

@@ -3,6 +3,7 @@ import cli
 import io
 import system
 import ./bulletin
+import ./destination { Destination }
 import ./edition { Edition }
 import ./faults { Behavior, Player }
 import ./record { Record }
@@ -85,13 +86,13 @@ fn plan_edition(survey: Survey, options: Options) -> Edition? {
 }
 
 // Where the record is to be saved, if anywhere.
-fn find_destination(options: Options) -> Path? {
+fn find_destination(options: Options) -> Destination? {
   path = (try options.save).path()
   if io.is_same_file(path, options.file.path()) {
     fail Invalid { reason: "--save would overwrite the input file, {options.file}" }
   }
 
-  path
+  Destination(path)
 }
 
 // What only the simulator knows. No office can tell which of the others are faulty.
@@ -128,6 +129,8 @@ fn main() -> u8 {
   source = io.read(options.file.path()) catch e { return refuse("{e}") }
   survey = Survey.parse(source) catch e { return refuse(e.reason) }
   players = cast(survey, options) catch e { return refuse(e.reason) }
+
+  // This comes before the last record is read, so that any change after that read is noticed.
   destination = find_destination(options) catch e { return refuse("{e}") }
   edition = plan_edition(survey, options) catch e { return refuse("{e}") }
 
@@ -135,8 +138,8 @@ fn main() -> u8 {
     if options.trace { Console.print(transcript.line(survey, envelope)) }
   })
 
-  if destination is some(path) and edition is some(current) {
-    io.save(path, current.record(survey, run.subset).encode()) catch e {
+  if destination is some(file) and edition is some(current) {
+    file.save(current.record(survey, run.subset).encode()) catch e {
       return refuse("the record can't be written: {e}")
     }
   }

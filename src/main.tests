@@ -675,10 +675,7 @@ const january: Str = embed "../examples/2027-01.json"
 test "a lift lets go of a level that would be kept, and isn't needed where figures ease it"
     with scenarios {
   with_tool(() => {
-    scenarios.write_file("2026-11", november)
-    scenarios.write_file("2026-12", december)
-    scenarios.write_file("2027-01", january)
-    expect run_command("2026-11 --save record").exit_code == 0
+    begin_in_november()
     expect run_command("2026-12 --silent West --last record --save record").exit_code == 0
     lifts = "--lift Thornbush --lift Riverbend"
     expect run_command("2027-01 --conflicting West --seed 3 --last record --save record {lifts}")
@@ -866,5 +863,29 @@ test "a lift may be given twice, and leaves this month's own dry level in force"
     scenarios.write_file("record", record_with("Thornbush", "emergency"))
     output = run_command("survey --last record --lift Thornbush --lift Thornbush").stdout
     expect model.columns_of(output).has("Thornbush|lifted|emergency to watch")
+  })
+}
+
+// Writes the three months' surveys, and saves the first one's record.
+fn begin_in_november() {
+  scenarios.write_file("2026-11", november)
+  scenarios.write_file("2026-12", december)
+  scenarios.write_file("2027-01", january)
+  expect run_command("2026-11 --save record").exit_code == 0
+}
+
+test "a run that's cut short leaves the old record or the new one" with scenarios {
+  with_tool(() => {
+    begin_in_november()
+    scenarios.check_all_or_nothing("2026-12 --silent West --last record --save record")
+  })
+}
+
+test "of two runs at once on one record, neither loses the other's levels" with scenarios {
+  with_tool(() => {
+    begin_in_november()
+    (first, second) = each(("2026-12", "2027-01"), ("2027-01", "2026-12"))
+    options = "--silent West --last record --save record"
+    scenarios.check_concurrent("{first} {options}", "{second} {options}", busy: ["changed"])
   })
 }
