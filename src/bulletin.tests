@@ -1,7 +1,8 @@
 import json
 import random
 import ./message { Millimeters }
-import ./model { Figure, Sample, Station }
+import ./model { Figure, InForce, Past, Sample, Station, mildness }
+import ./record { Record }
 
 const source = """
   \{
@@ -108,8 +109,7 @@ fn Outcome.draw(edit rng: random.Rng, sample: Sample) -> Outcome {
   Outcome { agreed, honest: sample.stations.filter(station => not liars.has(station)) }
 }
 
-// The program's bulletin for these reports, in the model's form.
-fn printed_lines(sample: Sample, agreed: [Station]) -> List<Text> {
+fn subset_of(sample: Sample, agreed: [Station]) -> Subset {
   var reports = List<Report?>()
   for station in sample.stations {
     version = agreed.first_where(each => each.name == station.name)
@@ -118,7 +118,12 @@ fn printed_lines(sample: Sample, agreed: [Station]) -> List<Text> {
     }))
   }
 
-  model.columns_of(text(Survey.parse(sample.json()), Subset { reports }) + "\n")
+  Subset { reports }
+}
+
+// The program's bulletin for these reports, in the model's form.
+fn printed_lines(sample: Sample, agreed: [Station]) -> List<Text> {
+  model.columns_of(text(Survey.parse(sample.json()), subset_of(sample, agreed)) + "\n")
 }
 
 test "a district is called normal only if an honest office measured it so" {
@@ -144,4 +149,76 @@ test "the bulletin is a plain model's, with up to four liars among thirteen offi
   sample = Sample.draw(edit rng, max_offices: 13)
   agreed = Outcome.draw(edit rng, sample).agreed
   expect printed_lines(sample, agreed) == sample.bulletin(agreed)
+}
+
+// One month of a drawn year, with what the program printed and saved in the model's form.
+data Issue {
+  month: Text,
+  sample: Sample,
+  outcome: Outcome,
+  past: Past,
+  lines: List<Text>,
+  levels: List<InForce>,
+}
+
+// Each month has new rainfall, liars and lifts, and follows on from the record saved before it.
+fn draw_year(edit rng: random.Rng) -> List<Issue> {
+  var sample = Sample.draw(edit rng, max_offices: 13), issues = List<Issue>()
+  var last = Record.parse(`{"month": "2025-12", "districts": {}}`)
+  for number in 1..=12 {
+    month = "2026-{number.zero_pad(2)}"
+    sample.redraw(edit rng)
+    outcome = Outcome.draw(edit rng, sample)
+    dry = levels_of(last).filter(each => mildness(each.level) < 3).map(each => each.district)
+    lifts = rng.sample(dry, min(rng.below(3), dry.size))
+    past = Past { month: "{last.month}", levels: levels_of(last), lifts }
+
+    survey = Survey.parse(sample.json_for(month))
+    subset = subset_of(sample, outcome.agreed)
+    edition = Edition(survey, last, lifts)
+    lines = model.columns_of(text(survey, subset, edition) + "\n")
+    last = Record.parse(edition.record(survey, subset).encode())
+    issues.push(Issue { month, sample, outcome, past, lines, levels: levels_of(last) })
+  }
+
+  issues
+}
+
+fn levels_of(record: Record) -> List<InForce> {
+  record.districts.map((district, entry) => {
+    InForce { district, level: entry.level.name, since: "{entry.since}" }
+  })
+}
+
+test "a year of bulletins and records is a plain model's" (seed: Int) {
+  var rng = random.new(seed)
+  for issue in draw_year(edit rng) {
+    expected = issue.sample.sequel(issue.outcome.agreed, issue.month, issue.past)
+    expect issue.lines == expected.lines
+    expect issue.levels == expected.levels
+  }
+}
+
+test "a dry level stays in print until it's lifted, or an honest office measures a milder one" {
+  var rng = random.new(1), eased = 0
+  for _ in 0..100 {
+    for issue in draw_year(edit rng) {
+      for at, was in issue.past.levels {
+        now = issue.levels[at]
+        expect issue.lines.any(line => line.starts_with("{was.district}|{now.level}|"))
+        if mildness(now.level) <= mildness(was.level) or issue.past.lifts.has(was.district) {
+          continue
+        }
+
+        eased += 1
+        expect now.level != "unconfirmed" and now.level != "unknown"
+        expect issue.outcome.honest.any(station => {
+          station.figure_for(was.district) is some(real)
+            and 4 * real.tenths >= mildness(now.level) * issue.sample.normals[at].tenths
+        })
+      }
+    }
+  }
+
+  expect eased >= 100
 }

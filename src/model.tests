@@ -22,8 +22,7 @@ pub fn Sample.draw(edit rng: random.Rng, max_offices: Int) -> Sample {
   for office in 0..rng.between(4, max_offices) {
     var figures = List<Figure>()
     for normal in rng.sample(normals, rng.below(min(normals.size, 3) + 1)) {
-      tenths = normal.tenths * rng.below(6) / 4 + rng.between(-1, 1)
-      figures.push(Figure { ..normal, tenths: max(tenths, 0) })
+      figures.push(Figure.draw(edit rng, normal))
     }
 
     stations.push(Station { name: "Office{office}", figures })
@@ -31,6 +30,11 @@ pub fn Sample.draw(edit rng: random.Rng, max_offices: Int) -> Sample {
 
   rng.shuffle(edit stations)
   Sample { normals, stations }
+}
+
+fn Figure.draw(edit rng: random.Rng, normal: Figure) -> Figure {
+  tenths = normal.tenths * rng.below(6) / 4 + rng.between(-1, 1)
+  Figure { ..normal, tenths: max(tenths, 0) }
 }
 
 fn Figure.mm(self) -> Text { "{@tenths / 10}.{@tenths % 10}" }
@@ -44,6 +48,19 @@ fn figures_json(figures: [Figure]) -> Text {
 pub fn Sample.json(self) -> Text {
   offices = @stations.map(station => "\"{station.name}\": {figures_json(station.figures)}")
   "\{\"normal_mm\": {figures_json(@normals)}, \"offices\": {object(offices)}}"
+}
+
+pub fn Sample.json_for(self, month: Str) -> Text { "\{\"month\": \"{month}\", {@json()[1..]}" }
+
+// The same offices and districts in another month, with new rainfall.
+pub fn Sample.redraw(edit self, edit rng: random.Rng) {
+  for edit station in @stations {
+    for edit figure in station.figures {
+      normal =
+        @normals.first_where(each => each.district == figure.district) else panic("it's drawn")
+      figure = Figure.draw(edit rng, normal)
+    }
+  }
 }
 
 // The report that this office files when it lies.
@@ -109,6 +126,52 @@ fn section(title: Str, rows: [Text]) -> List<Text> {
   lines.extend(rows)
   lines.push("")
   lines
+}
+
+// One district in a record.
+pub data InForce { district: Text, level: Text, since: Text }
+
+// From 0 for an emergency, up to 3 for any level that isn't dry.
+pub fn mildness(level: Str) -> Int { ["emergency", "warning", "watch"].find(level) else 3 }
+
+// What a month follows on from.
+pub data Past { month: Text, levels: List<InForce>, lifts: List<Text> }
+
+pub data Sequel { lines: List<Text>, levels: List<InForce> }
+
+// The bulletin's lines and its record, if it follows on from an earlier one.
+pub fn Sample.sequel(self, agreed: [Station], month: Str, past: Past) -> Sequel {
+  var levels = List<InForce>(), kept = List<Text>(), changes = List<Text>()
+  for normal in @normals {
+    district = normal.district
+    own = @district_row(normal, agreed).split('|').map(cell => "{cell}")[1]
+    was = past.levels.first_where(each => each.district == district)
+      else InForce { district, level: "unknown", since: month }
+
+    figures = agreed.count(station => station.figure_for(district) is not none)
+    needed = @stations.size.ceil_div(3)
+    easing = mildness(own) - mildness(was.level)
+    is_held = easing > 0 and figures < needed
+    if is_held and not past.lifts.has(district) {
+      levels.push(was)
+      shortfall = "{figures} of the {needed} figures needed to ease it"
+      kept.push("{district}|{was.level}|since {was.since} ({shortfall})")
+    } else if own == was.level {
+      levels.push(was)
+    } else {
+      levels.push(InForce { district, level: own, since: month })
+      word = if is_held { "lifted" } else { ["raised", "changed", "eased"][easing.sign() + 1] }
+      changes.push("{district}|{word}|{was.level} to {own}")
+    }
+  }
+
+  var lines: List<Text> = ["Bulletin for {month}", ""]
+  for line in @bulletin(agreed) {
+    if line == "Normal rainfall" { lines += section("Warnings kept in force", kept) }
+    lines.push(line)
+  }
+
+  Sequel { lines: lines + section("Changes since {past.month}", changes), levels }
 }
 
 // Printed lines in the model's form.
