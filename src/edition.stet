@@ -1,6 +1,6 @@
 // One month's edition of the bulletin, and the levels that it puts in force.
 import time { YearMonth }
-import ./district { District, Status, figures_needed }
+import ./district { District, Status, figure, figures_needed }
 import ./group { Group }
 import ./record { Entry, Rating, Record }
 import ./subset { Subset }
@@ -14,6 +14,22 @@ pub type Edition {
 }
 
 pub fn Edition.new(survey: Survey, take last: Record?, lifts: [Text]) -> Edition {
+  claim succeeds
+    == (survey.month is some(now)
+      and if last is some(earlier) {
+        earlier.month < now and has_dry_districts(survey, earlier) and every lift in lifts {
+          earlier.districts.get(lift) is some(entry) and entry.level.is_dry()
+        }
+      } else {
+        lifts.is_empty()
+      })
+
+  claim if succeeds {
+    survey.month == result.month
+      and identical(result.last, old last)
+      and every lift: Text { result.lifts.has(lift) == lifts.has(lift) }
+  }
+
   month = survey.month
     else fail Invalid { reason: "--save and --last need the survey to give its month" }
 
@@ -37,7 +53,18 @@ pub fn Edition.new(survey: Survey, take last: Record?, lifts: [Text]) -> Edition
   edition
 }
 
+// Whether the survey has every district that's dry in the record.
+pub spec fn has_dry_districts(survey: Survey, record: Record) -> Bool {
+  every name, entry in record.districts {
+    if entry.level.is_dry() {
+      any district in survey.districts { district.name == name }
+    }
+  }
+}
+
 fn check_no_warning_is_lost(survey: Survey, last: Record) {
+  claim succeeds == has_dry_districts(survey, last)
+
   names = Set.of(survey.districts.map(district => district.name))
   for name, entry in last.districts {
     if entry.level.is_dry() and not names.has(name) {
@@ -66,6 +93,23 @@ pub data Ruling { level: Rating, since: YearMonth, basis: Basis }
 
 // Decides a district's level in force.
 pub fn Edition.ruling(self, district: District, group: Group, subset: Subset) -> Ruling {
+  spec measured = own_level(district.status(group, subset))
+  spec was = @last_level(district.name)
+  spec agreed = district.gauges.count(gauge => figure(subset, gauge) is not none)
+  spec would_keep = was.is_dry() and measured.is_milder_than(was) and agreed <= (group.size - 1) / 3
+  claim (result.basis == :kept) == (would_keep and not @lifts.has(district.name))
+  claim (result.basis == :lifted) == (would_keep and @lifts.has(district.name))
+  claim result.level == if result.basis == :kept { was } else { measured }
+  claim if @recorded(district.name) is some(entry) and entry.level == result.level {
+    result.since == entry.since
+  } else {
+    result.since == @month
+  }
+
+  // The harm: an old record never hides a new drought, or makes a district normal.
+  claim not result.level.is_milder_than(measured)
+  claim if result.level == :normal { district.status(group, subset) is :measured(:normal, _) }
+
   own = own_level(district.status(group, subset))
   fresh = Ruling { level: own, since: @month, basis: :own }
   recorded = @recorded(district.name) else return fresh
@@ -96,6 +140,13 @@ pub fn Ruling.change_from(self, was: Rating) -> Change? {
 }
 
 pub fn Edition.record(self, survey: Survey, subset: Subset) -> Record {
+  claim result.month == @month
+  claim result.districts.keys() == survey.districts.map(district => district.name)
+  claim every district in survey.districts {
+    ruling = @ruling(district, survey.group(), subset)
+    result.districts.get(district.name) == Entry { level: ruling.level, since: ruling.since }
+  }
+
   var districts = Map<Text, Entry>()
   for district in survey.districts {
     ruling = @ruling(district, survey.group(), subset)

@@ -13,9 +13,22 @@ pub table Rating | severity: Int {
   unknown        | 0
 }
 
-pub fn Rating.is_dry(self) -> Bool { @severity > 0 }
+pub fn Rating.is_dry(self) -> Bool {
+  claim result == (self is :emergency | :warning | :watch)
 
-pub fn Rating.is_milder_than(self, other: Rating) -> Bool { @severity < other.severity }
+  @severity > 0
+}
+
+pub fn Rating.is_milder_than(self, other: Rating) -> Bool {
+  claim result == match other {
+    :emergency => self != :emergency
+    :warning => self is not :emergency | :warning
+    :watch => not @is_dry()
+    :normal | :unconfirmed | :unknown => false
+  }
+
+  @severity < other.severity
+}
 
 pub data Entry { level: Rating, since: YearMonth }
 
@@ -23,9 +36,23 @@ pub data Record { month: YearMonth, districts: Map<Text, Entry> }
 
 pub Record is Json { is_saved = true }
 
-pub fn Record.encode(self) -> Text { json.pretty(json.encode(self)) + "\n" }
+pub fn Record.encode(self) -> Text {
+  claim json.means(result, self)
+
+  json.pretty(json.encode(self)) + "\n"
+}
+
+pub spec fn Record.has_no_later_since(self) -> Bool {
+  every _, entry in @districts { entry.since <= @month }
+}
 
 pub fn Record.parse(source: [u8]) -> Record {
+  claim if succeeds {
+    json.decode_strict<Record>(source) returns file
+      and result == file
+      and result.has_no_later_since()
+  }
+
   record = json.decode_strict<Record>(source) catch e {
     if e.path.is_empty() { fail Invalid { reason: "the record {e}" } }
     fail malformed("{e.path} {e.reason}")

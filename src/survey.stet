@@ -30,6 +30,11 @@ pub type Survey {
   claim every district in @districts { is_by_office(district.gauges) }
   claim @offices.size >= min_offices
 
+  // A record knows districts only by their names.
+  claim every j, later in @districts {
+    every i in 0..j { @districts[i].name != later.name }
+  }
+
 pub spec fn is_by_office(gauges: [Gauge]) -> Bool {
   every j, later in gauges {
     every i in 0..j { gauges[i].office < later.office }
