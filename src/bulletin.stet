@@ -3,7 +3,9 @@
 import unicode
 import ./district { District, Gauge, Reading, Status, figure, figures_needed }
 import ./edition { Edition }
+import ./group { Group }
 import ./message { Report }
+import ./record { Rating }
 import ./subset { Subset }
 import ./survey { Filing, Survey, is_by_office }
 
@@ -212,7 +214,28 @@ proof fn gauges_count_offices(gauges: [Gauge], subset: Subset, office_count: Siz
   }
 }
 
-pub fn kept_rows(survey: Survey, subset: Subset, edition: Edition) -> List<Row> {
+// Whether there's one row for each of these districts, in order, with its level in force.
+spec fn lists_in_force(
+  rows: [Row],
+  districts: [District],
+  group: Group,
+  subset: Subset,
+  edition: Edition,
+) -> Bool {
+  rows.size == districts.size and every i, district in districts {
+    gives_level(rows[i], district.name, edition.ruling(district, group, subset).level)
+  }
+}
+
+spec fn gives_level(row: Row, name: Text, level: Rating) -> Bool {
+  row.size == 3 and row[0] == name and row[1] == level.name
+}
+
+fn kept_rows(survey: Survey, subset: Subset, edition: Edition) -> List<Row> {
+  spec kept =
+    survey.districts.filter(each => edition.ruling(each, survey.group(), subset).basis == :kept)
+  claim lists_in_force(result, kept, survey.group(), subset, edition)
+
   var rows = List<Row>()
   for district in survey.districts {
     ruling = edition.ruling(district, survey.group(), subset)
@@ -224,7 +247,27 @@ pub fn kept_rows(survey: Survey, subset: Subset, edition: Edition) -> List<Row> 
   rows
 }
 
+// Every dry level in force has a row, as a warning or as kept.
+pub proof fn dry_levels_are_listed(survey: Survey, subset: Subset, edition: Edition, at: Size) {
+  require at < survey.districts.size
+
+  spec district = survey.districts[at]
+  spec level = edition.ruling(district, survey.group(), subset).level
+  claim if level.is_dry() {
+    (any row in district_rows(survey, subset).warnings { gives_level(row, district.name, level) })
+      or any row in kept_rows(survey, subset, edition) { gives_level(row, district.name, level) }
+  }
+
+  status_follows_the_filings(survey, subset, at)
+}
+
 fn change_rows(survey: Survey, subset: Subset, edition: Edition) -> List<Row> {
+  spec changed = survey.districts.filter(each => {
+    edition.ruling(each, survey.group(), subset).level != edition.last_level(each.name)
+  })
+
+  claim result.size == changed.size and every i, each in changed { result[i].get(0) == each.name }
+
   var rows = List<Row>()
   for district in survey.districts {
     was = edition.last_level(district.name)

@@ -133,6 +133,16 @@ pub type Change = raised | eased | lifted | changed
 
 // It's none if the level in force is still what it was.
 pub fn Ruling.change_from(self, was: Rating) -> Change? {
+  claim (result is none) == (@level == was)
+  claim if result is some(change) {
+    (change == :lifted) == (@basis == :lifted) and match change {
+      :raised => was.is_milder_than(@level)
+      :eased => @level.is_milder_than(was)
+      :lifted => true
+      :changed => not was.is_dry() and not @level.is_dry()
+    }
+  }
+
   if @level == was { return none }
   if @basis == :lifted { return :lifted }
   if was.is_milder_than(@level) { return :raised }
