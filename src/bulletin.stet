@@ -59,7 +59,7 @@ spec fn is_covered(survey: Survey, subset: Subset, at: Int) -> Bool {
   any office in 0..survey.offices.size { has_figure(survey, subset, office, at) }
 }
 
-spec fn source_count(survey: Survey, subset: Subset, at: Int) -> Int {
+pub spec fn source_count(survey: Survey, subset: Subset, at: Int) -> Int {
   range_list(0, survey.offices.size).count(office => has_figure(survey, subset, office, at))
 }
 
@@ -181,6 +181,7 @@ pub proof fn status_follows_the_filings(survey: Survey, subset: Subset, at: Size
   claim (status is :measured(:normal, _)) == is_normal(survey, subset, at)
   claim (status is :unconfirmed(_, _)) == is_unconfirmed(survey, subset, at)
   claim if status is :unconfirmed(count, _) { count == source_count(survey, subset, at) }
+  claim survey.districts[at].figure_count(subset) == source_count(survey, subset, at)
 
   gauges = survey.districts[at].gauges
   prove every office in 0..survey.offices.size {

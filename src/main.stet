@@ -4,7 +4,7 @@ import io
 import system
 import ./bulletin
 import ./destination { Destination }
-import ./edition { Edition }
+import ./edition { Edition, has_dry_districts }
 import ./faults { Behavior, Player }
 import ./record { Record }
 import ./simulation { Run }
@@ -76,6 +76,10 @@ fn assign(edit players: List<Player>, survey: Survey, names: [Text], behavior: B
 
 // It's none if the run has nothing to do with records.
 fn plan_edition(survey: Survey, options: Options) -> Edition? {
+  claim if succeeds and result is some(edition) and edition.last is some(last) {
+    has_dry_districts(survey, last)
+  }
+
   if options.last is some(file) {
     return Edition(survey, Record.parse(io.read(file.path())), options.lift)
   }
@@ -124,6 +128,23 @@ fn main() -> u8 {
       trust.has_few_lies(input, agreed, offices.map(player => player.behavior.is_faulty))
     }
   }
+
+  // `trust.liars_cannot_ease_a_warning` applies to the record that gets saved.
+  claim before Edition.record(planned, input, agreed) {
+    (if planned.last is some(last) { has_dry_districts(input, last) })
+      and any cast(_, _) returned offices {
+        trust.has_few_lies(input, agreed, offices.map(player => player.behavior.is_faulty))
+      }
+  }
+
+  // Nothing is written until every check has passed, and there's no bulletin if the write fails.
+  claim never uses files except [files.read, Destination.save]
+  claim before Destination.save(_, _) {
+    cast returned _ and find_destination returned _ and plan_edition returned _
+  }
+
+  claim before bulletin.text(_, _, _) { Destination.save never failed }
+  claim before Destination.save(_, _) { bulletin.text never called }
 
   options = cli.read<Options>("bulletin") catch e { return cli.report(e) }
   source = io.read(options.file.path()) catch e { return refuse("{e}") }

@@ -1,7 +1,12 @@
-// Agreement can't make a figure true. These proofs say why a reader can still trust "normal".
+// Agreement can't make a figure true. These proofs say why a reader can still trust "normal",
+// and a warning that has eased.
 import ./agreement
-import ./bulletin { Row, district_rows, has_figure, is_normal }
+import ./bulletin {
+  Row, district_rows, has_figure, is_normal, source_count, status_follows_the_filings,
+}
+import ./edition { Edition, has_dry_districts, own_level }
 import ./group { OfficeId }
+import ./record { Rating, Record }
 import ./region { Region }
 import ./subset { Subset }
 import ./survey { Survey }
@@ -34,16 +39,55 @@ pub proof fn normal_rows_are_witnessed(survey: Survey, subset: Subset, is_faulty
   claim are_witnessed(district_rows(survey, subset).normal, survey, is_faulty)
 
   prove every at in 0..survey.districts.size {
-    if is_normal(survey, subset, at) { has_honest_witness(survey, is_faulty, at) }
+    if is_normal(survey, subset, at) { has_honest_witness(survey, is_faulty, at, :normal) }
   } by {
-    normal_has_a_witness(survey, subset, is_faulty, at)
+    status_follows_the_filings(survey, subset, at)
+    own_level_has_a_witness(survey, subset, is_faulty, at)
   }
 }
 
-proof fn normal_has_a_witness(survey: Survey, subset: Subset, is_faulty: [Bool], at: Size) {
+// From one record to the next, a dry district stays, and gets milder only if it's lifted by hand or
+// an honest office measured its new level or better.
+pub proof fn liars_cannot_ease_a_warning(
+  survey: Survey,
+  subset: Subset,
+  is_faulty: [Bool],
+  edition: Edition,
+  last: Record,
+) {
+  require has_few_lies(survey, subset, is_faulty)
+  require identical(edition.last, some(last)), has_dry_districts(survey, last)
+
+  spec next = edition.record(survey, subset)
+  claim every name, was in last.districts {
+    if was.level.is_dry() {
+      next.districts.get(name) is some(now)
+        and if now.level.is_milder_than(was.level) {
+          edition.lifts.has(name) or any at, district in survey.districts {
+            district.name == name and has_honest_witness(survey, is_faulty, at, now.level)
+          }
+        }
+    }
+  }
+
+  prove every at, district in survey.districts {
+    if district.figure_count(subset) > survey.group().max_faulty() {
+      has_honest_witness(survey, is_faulty, at, own_level(district.status(survey.group(), subset)))
+    }
+  } by {
+    status_follows_the_filings(survey, subset, at)
+    own_level_has_a_witness(survey, subset, is_faulty, at)
+  }
+}
+
+proof fn own_level_has_a_witness(survey: Survey, subset: Subset, is_faulty: [Bool], at: Size) {
   require has_few_lies(survey, subset, is_faulty), at < survey.districts.size
-  require is_normal(survey, subset, at)
-  claim has_honest_witness(survey, is_faulty, at)
+  require source_count(survey, subset, at) > (survey.offices.size - 1) / 3
+
+  spec level = own_level(survey.districts[at].status(survey.group(), subset))
+  claim has_honest_witness(survey, is_faulty, at, level)
+
+  status_follows_the_filings(survey, subset, at)
 
   // More offices have a figure than are faulty, so one of them is honest.
   offices = range_list(0, survey.offices.size)
@@ -71,20 +115,30 @@ spec fn is_intact(survey: Survey, subset: Subset, office: Int) -> Bool {
 spec fn are_witnessed(rows: [Row], survey: Survey, is_faulty: [Bool]) -> Bool {
   every row in rows {
     any at, district in survey.districts {
-      row.get(0) == district.name and has_honest_witness(survey, is_faulty, at)
+      row.get(0) == district.name and has_honest_witness(survey, is_faulty, at, :normal)
     }
   }
 }
 
-// Whether an honest office really measured at least 75% of normal in this district. It goes by the
+// Whether an honest office really measured this level or better in this district. It goes by the
 // input's figures, and not by the agreed ones.
-spec fn has_honest_witness(survey: Survey, is_faulty: [Bool], at: Int) -> Bool {
+spec fn has_honest_witness(survey: Survey, is_faulty: [Bool], at: Int, level: Rating) -> Bool {
   district = survey.districts.get(at) else return false
   any office, filing in survey.offices {
     is_faulty.get(office) == false and any position, filed_for in filing.districts {
       filed_for == at
         and filing.report.figures.get(position) is some(rainfall)
-        and 4 * rainfall.units >= 3 * district.normal.units
+        and is_at_least(level, rainfall.units, district.normal.units)
     }
+  }
+}
+
+spec fn is_at_least(level: Rating, rainfall: Int, normal: Int) -> Bool {
+  match level {
+    :emergency => true
+    :warning => 4 * rainfall >= normal
+    :watch => 4 * rainfall >= 2 * normal
+    :normal => 4 * rainfall >= 3 * normal
+    :unconfirmed | :unknown => false  // Nobody can measure these, so only a lift leads to them.
   }
 }
