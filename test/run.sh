@@ -47,3 +47,41 @@ code=0
 [ "$code" = 2 ]
 [ ! -s out ]
 grep -q 'at most 13 faulty' err
+
+# A record of that month, and then a month in which every office's own district has good rain.
+sed 's/^{/{"month": "2026-11", /; s/: 90/: 10/g' survey.json > november.json
+sed 's/^{/{"month": "2026-12", /; s/: 30/: 95/g' survey.json > december.json
+silent=$(options silent 1 13)
+"$PROGRAM" november.json $silent --save record.json > out
+cp record.json before.json
+
+expect_refusal() {
+  message=$1
+  shift
+  code=0
+  "$PROGRAM" "$@" > out 2> err || code=$?
+  [ "$code" = 2 ]
+  [ ! -s out ]
+  grep -q -- "$message" err
+  cmp record.json before.json
+}
+
+# The input is safe under any of its names.
+ln -s december.json symbolic.json
+ln december.json hard.json
+for name in symbolic.json hard.json "$PWD/december.json"; do
+  expect_refusal 'would overwrite the input' december.json --save "$name"
+done
+
+mkdir folder
+expect_refusal "can't be written" december.json $silent --last record.json --save folder
+expect_refusal "isn't before" november.json --last record.json --save record.json
+
+# Wide has the 14 figures that it takes to ease it, and Narrow is one short. A save follows a link.
+ln -s record.json latest.json
+"$PROGRAM" december.json $silent --last record.json --save latest.json --lift district40 > out
+expect_lines 26 'warning +since 2026-11 \(1 of the 14 figures needed to ease it\)$'
+expect_lines 1 '^  Narrow +emergency  since 2026-11 \(13 of the 14 figures needed to ease it\)$'
+expect_lines 1 '^  Wide +eased +emergency to normal$'
+expect_lines 1 '^  district40  lifted  warning to unconfirmed$'
+grep -q '"month": "2026-12"' record.json
