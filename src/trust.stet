@@ -41,7 +41,6 @@ pub proof fn normal_rows_are_witnessed(survey: Survey, subset: Subset, is_faulty
   prove every at in 0..survey.districts.size {
     if is_normal(survey, subset, at) { has_honest_witness(survey, is_faulty, at, :normal) }
   } by {
-    status_follows_the_filings(survey, subset, at)
     own_level_has_a_witness(survey, subset, is_faulty, at)
   }
 }
