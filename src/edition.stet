@@ -85,6 +85,15 @@ pub table own_level(status: Status) -> Rating {
   :unknown                 => :unknown
 }
 
+// It's the word that the bulletin has beside the district's name.
+claim every status: Status {
+  match status {
+    :measured(level, _) => own_level(status).name == level.name
+    :unconfirmed(_, _) => own_level(status).name == "unconfirmed"
+    :unknown => own_level(status).name == "unknown"
+  }
+}
+
 // Why a level is in force: it's this month's own, it's kept from the last record, or it's this
 // month's own only because the recorded one was lifted.
 pub type Basis = own | kept | lifted
