@@ -49,10 +49,13 @@ prints
 | `--slow OFFICE` | It's honest, but its messages are very late. This doesn't count as a fault. |
 | `--seed N` | Decides the delays, the coin and the lies. The same seed gives the same run. |
 | `--trace` | First prints each message, with the tick at which it arrives. |
+| `--save FILE` | Writes a record of the levels in force. |
+| `--last FILE` | Follows on from an earlier month's record, which may be the `--save` file. |
+| `--lift DISTRICT` | Lets go of a dry level that would be kept from that record. |
 
-The first four can be repeated. The [input file](examples/four-offices.json) gives each district's
-normal rainfall, and what each of four or more offices measured, in millimeters to one decimal place.
-Bad input, or more than f faulty offices, exits with 2.
+The first four and `--lift` can be repeated. The [input file](examples/four-offices.json) gives each
+district's normal rainfall, and what each of four or more offices measured, in millimeters to one
+decimal place. Bad input, or more than f faulty offices, exits with 2.
 
 A district's level comes from its driest agreed figure: below 75% of normal is a watch, below 50% a
 warning, and below 25% an emergency. One such figure is enough. A district with none that dry is
@@ -61,6 +64,39 @@ of offices in the input. With fewer it's unconfirmed, and with no agreed figure 
 
 Messages grow with the cube of the number of offices. 100 offices send about 10 million, which
 takes some 15 seconds and 150 MB.
+
+## From month to month
+
+The input may give `"month": "2026-12"`, which heads the bulletin. `--save` and `--last` need it.
+
+    tmp/main examples/2026-11.json --save record.json
+    tmp/main examples/2026-12.json --silent West --last record.json --save record.json
+
+The six sections above show this month's figures alone, and `--last` adds two more:
+
+    Warnings kept in force
+      Highveld   warning    since 2026-11 (1 of the 2 figures needed to ease it)
+      Far Ridge  emergency  since 2026-11 (0 of the 2 figures needed to ease it)
+
+    Changes since 2026-11
+      Riverbend  raised  normal to watch
+      Saltpan    eased   emergency to warning
+
+The level in force is this month's own, except that a recorded dry level (emergency, warning or
+watch) is kept for as long as this month's is milder and has fewer than f + 1 agreed figures. A change
+is "raised" or "eased", "lifted" if it took `--lift`, or "changed" if neither level is dry.
+
+A record is JSON, with each district's level in force and the month that it began. It can be written
+by hand, in any order. A district that it lacks counts as having been unknown.
+
+    {"month": "2026-12", "districts": {"Far Ridge": {"level": "emergency", "since": "2026-11"}}}
+
+These exit with 2, and print no bulletin:
+- A malformed month, or a record that's missing, is malformed or has a "since" after its month.
+- A record whose month isn't before the input's. Months may be skipped.
+- A district that's dry in the record but missing from the input. Other missing ones are dropped.
+- `--lift` without `--last`, or of a district that isn't dry in the record.
+- `--save` onto the input, or a record that can't be written.
 
 ## What's proved
 
@@ -100,6 +136,22 @@ src/bulletin.stet):
 - Any other district is under normal rainfall if at least f + 1 different offices have an agreed
   figure for it, and otherwise among the unconfirmed areas, marked unconfirmed.
 
+From one record to the next (src/edition.stet, src/record.stet, src/bulletin.stet, src/trust.stet):
+- With at most f faulty offices, whatever they say, a district that's dry in the last record is in
+  the new one too. It's milder there only if it was lifted, or an honest office really measured the
+  new level or better there this month.
+- A dry level is kept exactly when the rule above says so and it isn't lifted. "since" carries over
+  while the level stays the same, and otherwise is this month.
+- The level in force is never milder than this month's own, and is normal only if that is.
+- Every dry level in force has a row, as a warning or as kept. The changes have a row for exactly the
+  districts whose level in force has changed, in the input's order.
+- The new record has every district's level in force, in the input's order, and its JSON stands for
+  the same record.
+- Once a record has been read, it's followed exactly when its month is before the input's, the input
+  has all of its dry districts, and each lift names one of those.
+- The command writes no file until its checks have passed, and makes no bulletin before the write or
+  after one that fails (src/main.stet).
+
 ## What's checked on every run
 
 The command prints no bulletin unless every honest office finished, all with the same reports. That
@@ -112,8 +164,13 @@ covers a simulator that lost a message which an office needed.
   those does predict the coin, and tries to keep a vote split for its first five rounds.
 - Turning the rows into text: the titles, the columns, and the figures, percentages, counts and
   sources that are shown. The whole bulletin is compared with a plain model's, on drawn surveys.
-- Which inputs are accepted and which refused, the options, the trace and the closing summary.
-- That the command hands exactly the agreed reports to the bulletin, and prints it.
+- The heading, and the wording of the kept and changed rows. Drawn years of bulletins and records are
+  compared with the model's too.
+- Which inputs and records are well formed, the options, the trace and the closing summary.
+- That the command hands exactly the agreed reports to the bulletin and the record, follows the
+  `--last` file, prints the bulletin and saves the record, though never onto the input.
+- That a kill, a power cut or a failing disk leaves the old record or the new one, whole, and that of
+  two runs at once on one record, neither writes over the other's levels unseen.
 - The simulated network, faults and coin, and that the first delays and lies don't predict the flips.
 
 A run of the command says little about the coin, since with the example, about one seed in 100 or
@@ -125,6 +182,12 @@ in which the coin decides the bulletin, such as `--seed 54`.
 - Agreement doesn't make figures true: a liar's report may be included, in the same false version
   everywhere. It can raise a false alarm, or leave a dry district unconfirmed if no other included
   report shows the drought. The figure in any row may be the liar's.
+- A false alarm is kept in force like any other. Where fewer than f + 1 offices measure a district,
+  only `--lift` can ease it.
+- `--save` without `--last` starts from nothing, and replaces any record that's there.
+- The record is saved before the bulletin is printed. A run that's cut short in between, or whose disk
+  fails at the very end of the save, leaves the new record and no bulletin. Running that month again
+  takes the old record, so keep a copy, or save each month to a file of its own.
 - The network mustn't know the coin. One that worked it out from the seed could, with one faulty
   office, keep a vote going for as long as it liked, though offices would never disagree.
 - An office doesn't withstand a flood. It keeps all that it hears, so a million junk votes cost it
@@ -140,5 +203,6 @@ in which the coin decides the bulletin, such as `--seed 54`.
 | warrant, duty, history | What an office may say, what it must, and the region's invariant |
 | agreement | The proofs that offices agree |
 | progress, rounds, luck | The proofs that they can't get stuck |
-| trust | The proof that a liar can't make a district normal |
+| trust | The proof that a liar can't make a district normal, or ease a warning |
+| edition, record, destination | The levels in force, their record, and the file that it's saved to |
 | survey, district, bulletin, transcript, main | The command |
