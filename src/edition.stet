@@ -134,9 +134,17 @@ pub fn Edition.ruling(self, district: District, group: Group, subset: Subset) ->
 }
 
 // What the last record says of this district.
-pub fn Edition.recorded(self, name: Str) -> Entry? { try (try @last).districts.get(name) }
+pub fn Edition.recorded(self, name: Str) -> Entry? {
+  claim if @last is some(last) { result == last.districts.get(name) } else { result is none }
 
-pub fn Edition.last_level(self, name: Str) -> Rating { @recorded(name)?.level else :unknown }
+  try (try @last).districts.get(name)
+}
+
+pub fn Edition.last_level(self, name: Str) -> Rating {
+  claim if @recorded(name) is some(entry) { result == entry.level } else { result == :unknown }
+
+  @recorded(name)?.level else :unknown
+}
 
 pub type Change = raised | eased | lifted | changed
 
