@@ -1,7 +1,12 @@
 # Notes
 
 ## Open questions about the spec
-None.
+- **How should the notice word districts that are neither dry nor normal?** The ticket for `--brief`
+  names only the dry ones, and closes with "Rainfall was normal everywhere else." That would call an
+  unknown or unconfirmed district normal, against SPEC.md and rules 5 and 8. So the notice names
+  them too, after the dry levels: "Rainfall unconfirmed: Coastal." and "Rainfall unknown: Far Ridge."
+- **Should a kept district with no included report be named twice?** It is, as in the bulletin: on its
+  dry level's line, as the ticket asks, and on the unknown line, for rule 5.
 
 ## Rules that must always hold
 These hold while at most f offices are faulty, in whatever order messages arrive.
@@ -15,12 +20,16 @@ These hold while at most f offices are faulty, in whatever order messages arrive
 7. If their messages arrive in the end, all honest offices finish, with no deadline. The network
    is taken not to know the coin. The other rules hold even if it does.
 8. A district is called normal only if an honest office really measured at least 75% of normal there.
+   A notice calls every district normal that it doesn't name.
 9. From the last record to the next, a dry level in force gets milder only if it's lifted by hand, or
    an honest office really measured the new level or better there this month.
 10. The level in force is never milder than this month's own, and is normal only if this month's own
     is. Every dry level in force is printed, as a warning or as kept.
 11. A refused run leaves the saved file as it was, and one that's cut short leaves the old record or
     the new one, whole.
+12. A notice names every district with a dry level in force, on that level's line and on no other dry
+    level's.
+13. `--brief` changes only what's printed, and not the messages, the refusals or the saved record.
 
 ## Other rules
 - An office's districts are those that the input gives it figures for, and every office knows them
@@ -36,7 +45,7 @@ These hold while at most f offices are faulty, in whatever order messages arrive
 - A figure may be quoted, as in "5.5".
 - An office may have no figures. Its report still counts toward the n - f.
 - A report that lacks a district's figure doesn't count toward that district's f + 1.
-- Every section is always printed, and says "none" if it's empty.
+- Every section of a bulletin is always printed, and says "none" if it's empty.
 - An office can be given only one behavior, and only once.
 - An honest office's report may be left out just for being late.
 - Reports and districts are printed in the input's order. Of equally dry figures, the first office's
@@ -52,3 +61,5 @@ These hold while at most f offices are faulty, in whatever order messages arrive
   a run that can't write it may have printed a trace.
 - If the `--save` file changes during a run, as when another run saves to it, the record counts as
   one that can't be written. The other's is left in place.
+- The notice for an input with no districts is just its first line.
+- A notice prints names as they are, even one with a comma or with "(kept in force)" in it.
