@@ -6,6 +6,7 @@ import ./bulletin
 import ./destination { Destination }
 import ./edition { Edition, has_dry_districts }
 import ./faults { Behavior, Player }
+import ./notice
 import ./record { Record }
 import ./simulation { Run }
 import ./survey { Invalid, Survey }
@@ -24,6 +25,7 @@ data Options {
   save: cli.File?,          // write the levels in force to this record
   last: cli.File?,          // follow on from this record of an earlier month
   lift: List<Text>,         // let this district's recorded dry level go, even without the figures
+  brief: Bool,              // print a short notice for radio and text messages, not the bulletin
 }
 
 Options is cli.Cli {
@@ -165,7 +167,12 @@ fn main() -> u8 {
     }
   }
 
-  Console.print(bulletin.text(survey, run.subset, edition))
-  Console.print(summary(survey, players, run, options.seed).trim_end())
+  if options.brief {
+    Console.print(notice.text(survey, run.subset, edition))
+  } else {
+    Console.print(bulletin.text(survey, run.subset, edition))
+    Console.print(summary(survey, players, run, options.seed).trim_end())
+  }
+
   0
 }

@@ -889,3 +889,190 @@ test "of two runs at once on one record, neither loses the other's levels" with 
     scenarios.check_concurrent("{first} {options}", "{second} {options}", busy: ["changed"])
   })
 }
+
+fn printed(lines: [Text]) -> CommandResult { CommandResult { stdout: lines.join("\n") + "\n" } }
+
+// An example survey with a second figure for Coastal, from North, and for Far Ridge, from East.
+fn with_second_figures(survey: Str, coastal: Int, far_ridge: Int) -> Text {
+  survey
+    .replace(`"North": {`, "\"North\": \{ \"Coastal\": {coastal},")
+    .replace(`"East": {`, "\"East\": \{ \"Far Ridge\": {far_ridge},")
+}
+
+test "a notice has a line for each dry level, worst first, in place of the bulletin"
+    with scenarios {
+  with_tool(() => {
+    scenarios.write_file("survey", with_second_figures(example, coastal: 139, far_ridge: 13))
+    expect run_command("survey --brief") == printed([
+      "Drought notice",
+      "Emergency: Saltpan, Far Ridge.",
+      "Warning: Highveld.",
+      "Watch: Thornbush.",
+      "Rainfall was normal everywhere else.",
+    ])
+  })
+}
+
+fn new_year_survey(month: Str) -> Text {
+  """
+    \{
+      "month": "{month}",
+      "normal_mm": \{
+        "Highveld": 90, "Riverbend": 120, "Saltpan": 40,
+        "Thornbush": 55, "Coastal": 140, "Far Ridge": 70
+      },
+      "offices": \{
+        "North": \{"Highveld": 60, "Riverbend": 110, "Coastal": 135},
+        "East": \{"Riverbend": 90, "Saltpan": 9.9, "Far Ridge": 40},
+        "South": \{"Saltpan": 12, "Thornbush": 34, "Coastal": 142},
+        "West": \{"Highveld": 61, "Far Ridge": 38}
+      }
+    }
+    """
+}
+
+test "notices go by the levels in force, and save records that a bulletin can follow"
+    with scenarios {
+  with_tool(() => {
+    scenarios.write_file("2026-11", with_second_figures(november, coastal: 139, far_ridge: 13))
+    scenarios.write_file("2026-12", with_second_figures(december, coastal: 130, far_ridge: 11))
+    for month in ["2027-01", "2027-02"] { scenarios.write_file(month, new_year_survey(month)) }
+    expect run_command("2026-11 --brief --lift Highveld") == refusal("--lift needs --last")
+    expect run_command("2026-11 --save record --brief") == printed([
+      "Drought notice for 2026-11",
+      "Emergency: Saltpan, Far Ridge.",
+      "Warning: Highveld.",
+      "Watch: Thornbush.",
+      "Rainfall was normal everywhere else.",
+    ])
+
+    options = "--silent West --last record --save record --brief"
+    expect run_command("2026-12 {options}") == printed([
+      "Drought notice for 2026-12",
+      "Emergency: Far Ridge.",
+      "Warning: Highveld (kept in force), Saltpan.",
+      "Watch: Riverbend, Thornbush.",
+      "Rainfall was normal everywhere else.",
+    ])
+    expect run_command("2027-01 {options} --lift Highveld") == printed([
+      "Drought notice for 2027-01",
+      "Emergency: Saltpan, Far Ridge (kept in force).",
+      "Watch: Highveld, Thornbush.",
+      "Rainfall was normal everywhere else.",
+    ])
+    expect run_command("2027-02 --last record") == CommandResult {
+      stdout: """
+        Bulletin for 2027-02
+
+        Agreed reports (4 of 4)
+          North  Highveld 60.0 mm, Riverbend 110.0 mm, Coastal 135.0 mm
+          East   Riverbend 90.0 mm, Saltpan 9.9 mm, Far Ridge 40.0 mm
+          South  Saltpan 12.0 mm, Thornbush 34.0 mm, Coastal 142.0 mm
+          West   Highveld 61.0 mm, Far Ridge 38.0 mm
+
+        Reports left out
+          none
+
+        District warnings
+          Highveld   watch      60.0 mm, 66% of normal, from North
+          Saltpan    emergency  9.9 mm, 24% of normal, from East
+          Thornbush  watch      34.0 mm, 61% of normal, from South
+          Far Ridge  watch      38.0 mm, 54% of normal, from West
+
+        Warnings kept in force
+          none
+
+        Normal rainfall
+          Riverbend  normal  90.0 mm, 75% of normal, from East
+          Coastal    normal  135.0 mm, 96% of normal, from North
+
+        Unconfirmed areas
+          none
+
+        Uncovered areas
+          none
+
+        Changes since 2027-01
+          Far Ridge  eased  emergency to watch
+
+        Simulation (seed 1)
+          All 4 honest offices agreed. 708 messages were sent.
+
+        """,
+    }
+  })
+}
+
+// Runs --brief on these districts, which North, East, South and West measure in that order.
+fn notice_for(normals: Str, figures: [Str; 4], month: Str? = none) -> CommandResult {
+  [north, east, south, west] = figures
+  dated = if month is some(given) { "\"month\": \"{given}\", " } else { "" }
+  scenarios.write_file(
+    "survey",
+    """
+      \{
+        {dated}"normal_mm": \{{normals}},
+        "offices": \{"North": \{{north}}, "East": \{{east}}, "South": \{{south}}, "West": \{{west}}}
+      }
+      """,
+  )
+  run_command("survey --brief")
+}
+
+test "the closing line stands for the districts that aren't named, if there are any"
+    with scenarios {
+  with_tool(() => {
+    expect notice_for(
+      `"Riverbend": 120, "Coastal": 140`,
+      [`"Riverbend": 90`, `"Riverbend": 125`, `"Coastal": 105`, `"Coastal": 151`],
+      month: "2027-03",
+    ) == printed(["Drought notice for 2027-03", "Rainfall was normal everywhere."])
+    expect notice_for(`"Thornbush": 40, "Saltpan": 40, "Highveld": 40`, [
+      `"Highveld": 20`,
+      `"Saltpan": 9.9`,
+      `"Thornbush": 29.9`,
+      `"Thornbush": 42`,
+    ]) == printed(["Drought notice", "Emergency: Saltpan.", "Watch: Thornbush, Highveld."])
+    expect notice_for("", ["", "", "", ""]) == printed(["Drought notice"])
+  })
+}
+
+test "a notice doesn't pass off an unknown or unconfirmed district as normal" with scenarios {
+  with_tool(() => {
+    expect run_command("in --silent West --brief") == printed([
+      "Drought notice",
+      "Emergency: Saltpan.",
+      "Warning: Highveld.",
+      "Watch: Thornbush.",
+      "Rainfall unconfirmed: Coastal.",
+      "Rainfall unknown: Far Ridge.",
+      "Rainfall was normal everywhere else.",
+    ])
+    expect notice_for(`"Hill": 40`, ["", "", "", ""])
+      == printed(["Drought notice", "Rainfall unknown: Hill."])
+    expect notice_for(`"Hill": 40, "Vale": 40`, [`"Hill": 40`, `"Vale": 40`, `"Vale": 40`, ""])
+      == printed([
+        "Drought notice",
+        "Rainfall unconfirmed: Hill.",
+        "Rainfall was normal everywhere else.",
+      ])
+  })
+}
+
+test "a notice marks a district with no report unknown, whether its level is kept or lifted"
+    with scenarios {
+  with_tool(() => {
+    begin_in_november()
+    kept = run_command("2026-12 --silent West --last record --brief")
+    expect kept == printed([
+      "Drought notice for 2026-12",
+      "Emergency: Far Ridge (kept in force).",
+      "Warning: Highveld (kept in force), Saltpan.",
+      "Watch: Riverbend, Thornbush.",
+      "Rainfall unconfirmed: Coastal.",
+      "Rainfall unknown: Far Ridge.",
+    ])
+    expect run_command("2026-12 --silent West --last record --brief --lift 'Far Ridge'").stdout
+      == kept.stdout.replace("Emergency: Far Ridge (kept in force).\n", "")
+  })
+}
