@@ -2,6 +2,7 @@ import json
 import random
 import ./message { Millimeters }
 import ./model { Figure, InForce, Past, Sample, Station, mildness }
+import ./notice
 import ./record { Record }
 
 const source = """
@@ -158,6 +159,7 @@ data Issue {
   outcome: Outcome,
   past: Past,
   lines: List<Text>,
+  brief: Text,
   levels: List<InForce>,
 }
 
@@ -177,8 +179,9 @@ fn draw_year(edit rng: random.Rng) -> List<Issue> {
     subset = subset_of(sample, outcome.agreed)
     edition = Edition(survey, last, lifts)
     lines = model.columns_of(text(survey, subset, edition) + "\n")
+    brief = notice.text(survey, subset, edition)
     last = Record.parse(edition.record(survey, subset).encode())
-    issues.push(Issue { month, sample, outcome, past, lines, levels: levels_of(last) })
+    issues.push(Issue { month, sample, outcome, past, lines, brief, levels: levels_of(last) })
   }
 
   issues
@@ -221,4 +224,34 @@ test "a dry level stays in print until it's lifted, or an honest office measures
   }
 
   expect eased >= 100
+}
+
+test "a notice is the plain model's bulletin boiled down, with a record or without" (seed: Int) {
+  var rng = random.new(seed)
+  for issue in draw_year(edit rng) {
+    sample = issue.sample
+    agreed = issue.outcome.agreed
+    sequel = sample.sequel(agreed, issue.month, issue.past)
+    expect issue.brief == sample.notice(sequel.lines).join("\n")
+    expect notice.text(Survey.parse(sample.json()), subset_of(sample, agreed), none)
+      == sample.notice(sample.bulletin(agreed)).join("\n")
+  }
+}
+
+test "a notice leaves a district unnamed only if an honest office measured it as normal" {
+  var rng = random.new(1), unnamed = 0
+  for _ in 0..100 {
+    for issue in draw_year(edit rng) {
+      lists = issue.brief.replace(" (kept in force)", "").replace(":", ",").replace(".", ",")
+      for normal in issue.sample.normals {
+        if lists.contains(", {normal.district},") { continue }
+        unnamed += 1
+        expect issue.outcome.honest.any(station => {
+          station.figure_for(normal.district) is some(real) and 4 * real.tenths >= 3 * normal.tenths
+        })
+      }
+    }
+  }
+
+  expect unnamed >= 50
 }

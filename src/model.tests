@@ -174,6 +174,34 @@ pub fn Sample.sequel(self, agreed: [Station], month: Str, past: Past) -> Sequel 
   Sequel { lines: lines + section("Changes since {past.month}", changes), levels }
 }
 
+// The notice, boiled down from a bulletin's lines as it was by hand.
+pub fn Sample.notice(self, bulletin: [Text]) -> List<Text> {
+  month = bulletin[0].strip_prefix("Bulletin") else ""
+  var lines: List<Text> = ["Drought notice{month}"], named = Set<Text>()
+  for level in ["emergency", "warning", "watch", "unconfirmed", "unknown"] {
+    var names = List<Text>()
+    for district in @normals.map(normal => normal.district) {
+      rows = bulletin.filter(line => line.starts_with("{district}|"))
+      row = rows.first_where(each => each.starts_with("{district}|{level}|")) else continue
+      named.add(district)
+      if row.contains("|since ") {
+        names.push("{district} (kept in force)")
+      } else if level == "unknown" or not rows.any(each => each.contains("|since ")) {
+        names.push(district)
+      }
+    }
+
+    title = ["Emergency", "Warning", "Watch", "Rainfall {level}"][mildness(level)]
+    if not names.is_empty() { lines.push("{title}: {names.join(", ")}.") }
+  }
+
+  if named.size < @normals.size {
+    lines.push("Rainfall was normal everywhere{if named.is_empty() { "" } else { " else" }}.")
+  }
+
+  lines
+}
+
 // Printed lines in the model's form.
 pub fn columns_of(printed: Str) -> List<Text> {
   printed.lines().map(line => {
