@@ -1076,3 +1076,41 @@ test "a notice marks a district with no report unknown, whether its level is kep
       == kept.stdout.replace("Emergency: Far Ridge (kept in force).\n", "")
   })
 }
+
+// A traced run that starts from November's record, and the record that it leaves.
+fn traced_from_november(arguments: Str) -> (CommandResult, Text?) {
+  begin_in_november()
+  run = run_command("{arguments} --trace")
+  (run, scenarios.read_file("record"))
+}
+
+test "--brief changes neither the messages nor the saved record" (seed: Int) with scenarios {
+  with_tool(() => {
+    fault = each("--silent", "--conflicting", "--erratic", "--slow")
+    arguments = "2026-12 {fault} West --seed {seed} --last record --save record --lift Highveld"
+    (full, full_record) = traced_from_november(arguments)
+    (brief, brief_record) = traced_from_november("{arguments} --brief")
+    expect brief.exit_code == 0 and brief.stderr == ""
+    expect brief.stdout.cut_text("Drought notice for").0 == full.stdout.cut_text("Bulletin for").0
+    expect brief_record == full_record
+  })
+}
+
+test "--brief changes no refusal" with scenarios {
+  with_tool(() => {
+    for arguments in [
+      "cut",
+      "in --save record",
+      "2026-12 --silent West --erratic East --save record",
+      "2026-12 --save 2026-12",
+      "2026-12 --save nowhere/record",
+      "2026-12 --last cut --save record",
+      "2026-11 --last record --save record",
+      "2026-12 --last record --save record --lift Coastal",
+    ] {
+      full = traced_from_november(arguments)
+      expect full.0.exit_code == 2
+      expect traced_from_november("{arguments} --brief") == full
+    }
+  })
+}
