@@ -131,6 +131,13 @@ fn main() -> u8 {
     }
   }
 
+  // `trust.unnamed_districts_are_witnessed` applies to the notice.
+  claim before notice.text(input, agreed, _) {
+    any cast(_, _) returned offices {
+      trust.has_few_lies(input, agreed, offices.map(player => player.behavior.is_faulty))
+    }
+  }
+
   // `trust.liars_cannot_ease_a_warning` applies to the record that gets saved.
   claim before Edition.record(planned, input, agreed) {
     (if planned.last is some(last) { has_dry_districts(input, last) })
@@ -147,6 +154,13 @@ fn main() -> u8 {
 
   claim before bulletin.text(_, _, _) { Destination.save never failed }
   claim before Destination.save(_, _) { bulletin.text never called }
+
+  // A notice skips none of those checks, and doesn't skip the write.
+  claim before notice.text(_, _, _) {
+    plan_edition returned _ and any find_destination(given) returned _ {
+      given.save is none or Destination.save returned _
+    }
+  }
 
   options = cli.read<Options>("bulletin") catch e { return cli.report(e) }
   source = io.read(options.file.path()) catch e { return refuse("{e}") }

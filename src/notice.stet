@@ -7,12 +7,29 @@ import ./subset { Subset }
 import ./survey { Survey }
 
 // A district's level by this month's figures, and the one in force. They differ only if it's kept.
-data Standing { name: Text, own: Rating, in_force: Rating }
+pub type Standing { name: Text, own: Rating, in_force: Rating }
+  claim @in_force == @own or @in_force.is_dry()
 
 fn Standing.new(district: District, group: Group, subset: Subset, edition: Edition?) -> Standing {
+  claim result.name == district.name and result.own == own_level(district.status(group, subset))
+  claim if edition is some(current) {
+    ruling = current.ruling(district, group, subset)
+    result.in_force == ruling.level and (result.in_force != result.own) == (ruling.basis == :kept)
+  } else {
+    result.in_force == result.own
+  }
+
   own = own_level(district.status(group, subset))
   in_force = edition?.ruling(district, group, subset).level else own
   Standing { name: district.name, own, in_force }
+}
+
+pub fn standings(survey: Survey, subset: Subset, edition: Edition?) -> List<Standing> {
+  claim result.size == survey.districts.size and every at, district in survey.districts {
+    result[at] == Standing(district, survey.group(), subset, edition)
+  }
+
+  survey.districts.map(district => Standing(district, survey.group(), subset, edition))
 }
 
 // The lines that name districts, in order. Without the last two, the closing line would pass off
@@ -25,38 +42,83 @@ table Line    | level: Rating | title: Str {
   unknown     | :unknown      | "Rainfall unknown"
 }
 
-// How this line names the district, if it does.
-fn Line.mention(self, district: Standing) -> Text? {
-  if @level == district.in_force {
-    is_kept = district.in_force != district.own
-    return if is_kept { "{district.name} (kept in force)" } else { district.name }
-  }
+claim every line: Line { line.level.name == line.name }
+
+fn Line.names(self, district: Standing) -> Bool {
+  claim if @level.is_dry() { result == (district.in_force == @level) }
+  claim if self == :unconfirmed { result == (district.in_force == :unconfirmed) }
+  claim if self == :unknown { result == (district.own == :unknown) }
 
   // A district with no included report is marked unknown even while a dry level is kept for it.
-  if self == :unknown and district.own == :unknown { district.name } else { none }
+  @level == if self == :unknown { district.own } else { district.in_force }
+}
+
+fn Line.label(self, district: Standing) -> Text {
+  proved require @names(district)
+  claim if @level.is_dry() and district.in_force != district.own {
+    result == "{district.name} (kept in force)"
+  } else {
+    result == district.name
+  }
+
+  is_kept = @level != district.own
+  if is_kept { "{district.name} (kept in force)" } else { district.name }
 }
 
 // It's none if the line has nobody to name.
 fn Line.text(self, districts: [Standing]) -> Text? {
-  names = districts.filter_map(district => @mention(district))
-  if names.is_empty() { none } else { "{@title}: {names.join(", ")}." }
+  claim (result is none) == every district in districts { not @names(district) }
+  claim if result is some(words) {
+    labels = districts.filter(district => @names(district)).map(district => @label(district))
+    words == "{@title}: {labels.join(", ")}."
+  }
+
+  named = districts.filter(district => @names(district))
+  if named.is_empty() { return none }
+  "{@title}: {named.map(district => @label(district)).join(", ")}."
+}
+
+pub fn Standing.is_named(self) -> Bool {
+  claim result == any line: Line { line.names(self) }
+
+  // The harm: the closing line never stands for a district that isn't normal.
+  claim result == (@in_force != :normal)
+
+  Line.all.any(line => line.names(self))
 }
 
 fn closing_line(districts: [Standing]) -> Text? {
-  if not districts.any(district => district.in_force == :normal) { return none }
-  if districts.all(district => district.in_force == :normal) {
-    "Rainfall was normal everywhere."
-  } else {
+  claim (result is none) == every district in districts { district.in_force != :normal }
+  claim if result == "Rainfall was normal everywhere." {
+    every district in districts { district.in_force == :normal }
+  }
+
+  if districts.all(district => district.is_named()) { return none }
+  if districts.any(district => district.is_named()) {
     "Rainfall was normal everywhere else."
+  } else {
+    "Rainfall was normal everywhere."
   }
 }
 
-pub fn text(survey: Survey, subset: Subset, edition: Edition?) -> Text {
-  districts = survey.districts.map(district => Standing(district, survey.group(), subset, edition))
-  var lines: List<Text> = [
-    if survey.month is some(month) { "Drought notice for {month}" } else { "Drought notice" },
-  ]
-  lines.append(Line.all.filter_map(line => line.text(districts)))
+// All that follows the heading.
+fn body(districts: [Standing]) -> List<Text> {
+  claim every line: Line {
+    if line.text(districts) is some(words) { result.has(words) }
+  }
+
+  claim every words in result {
+    closing_line(districts) == words or any line: Line { line.text(districts) == words }
+  }
+
+  var lines = Line.all.filter_map(line => line.text(districts))
   if closing_line(districts) is some(closing) { lines.push(closing) }
-  lines.join("\n")
+  lines
+}
+
+pub fn text(survey: Survey, subset: Subset, edition: Edition?) -> Text {
+  var notice = "Drought notice"
+  if survey.month is some(month) { notice.add(" for {month}") }
+  for line in body(standings(survey, subset, edition)) { notice.add("\n{line}") }
+  notice
 }

@@ -6,6 +6,7 @@ import ./bulletin {
 }
 import ./edition { Edition, has_dry_districts, own_level }
 import ./group { OfficeId }
+import ./notice
 import ./record { Rating, Record }
 import ./region { Region }
 import ./subset { Subset }
@@ -43,6 +44,22 @@ pub proof fn normal_rows_are_witnessed(survey: Survey, subset: Subset, is_faulty
   } by {
     own_level_has_a_witness(survey, subset, is_faulty, at)
   }
+}
+
+// A notice's closing line calls every district normal that the other lines don't name.
+pub proof fn unnamed_districts_are_witnessed(
+  survey: Survey,
+  subset: Subset,
+  is_faulty: [Bool],
+  edition: Edition?,
+  at: Size,
+) {
+  require has_few_lies(survey, subset, is_faulty), at < survey.districts.size
+  claim notice.standings(survey, subset, edition)[at].is_named()
+    or (is_normal(survey, subset, at) and has_honest_witness(survey, is_faulty, at, :normal))
+
+  status_follows_the_filings(survey, subset, at)
+  if is_normal(survey, subset, at) { own_level_has_a_witness(survey, subset, is_faulty, at) }
 }
 
 // From one record to the next, a dry district stays, and gets milder only if it's lifted by hand or
