@@ -85,3 +85,15 @@ expect_lines 1 '^  Narrow +emergency  since 2026-11 \(13 of the 14 figures neede
 expect_lines 1 '^  Wide +eased +emergency to normal$'
 expect_lines 1 '^  district40  lifted  warning to unconfirmed$'
 grep -q '"month": "2026-12"' record.json
+
+# The same month as a notice saves the same record, and its long lines aren't wrapped.
+"$PROGRAM" december.json $silent --last before.json --save brief.json --lift district40 --brief > out
+cmp brief.json record.json
+diff out - <<END
+Drought notice for 2026-12
+Emergency: Narrow (kept in force).
+Warning: $(seq -s ', ' -f 'district%g (kept in force)' 14 39).
+Rainfall unconfirmed: district40.
+Rainfall unknown: $(seq -s ', ' -f 'district%g' 1 13).
+Rainfall was normal everywhere else.
+END
