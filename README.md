@@ -52,6 +52,7 @@ prints
 | `--save FILE` | Writes a record of the levels in force. |
 | `--last FILE` | Follows on from an earlier month's record, which may be the `--save` file. |
 | `--lift DISTRICT` | Lets go of a dry level that would be kept from that record. |
+| `--brief` | Prints a short notice in place of the bulletin and its "Simulation" section. |
 
 The first four and `--lift` can be repeated. The [input file](examples/four-offices.json) gives each
 district's normal rainfall, and what each of four or more offices measured, in millimeters to one
@@ -97,6 +98,39 @@ These exit with 2, and print no bulletin:
 - A district that's dry in the record but missing from the input. Other missing ones are dropped.
 - `--lift` without `--last`, or of a district that isn't dry in the record.
 - `--save` onto the input, or a record that can't be written.
+
+## A notice for radio and text messages
+
+    tmp/main examples/2026-11.json --save record.json --brief
+
+prints
+
+    Drought notice for 2026-11
+    Emergency: Saltpan, Far Ridge.
+    Warning: Highveld.
+    Watch: Thornbush.
+    Rainfall unconfirmed: Coastal.
+    Rainfall was normal everywhere else.
+
+and then
+
+    tmp/main examples/2026-12.json --silent West --last record.json --brief
+
+prints
+
+    Drought notice for 2026-12
+    Emergency: Far Ridge (kept in force).
+    Warning: Highveld (kept in force), Saltpan.
+    Watch: Riverbend, Thornbush.
+    Rainfall unconfirmed: Coastal.
+    Rainfall unknown: Far Ridge.
+
+Districts go by their level in force, in the input's order. One with no agreed figure is marked
+unknown even if a dry level is kept for it. Only normal districts go unnamed, and the closing line
+stands for them. It reads "Rainfall was normal everywhere." if they're all normal. Any line with no
+districts is left off, and none is wrapped.
+
+`--brief` works with every other option, and changes only what's printed. A trace still comes first.
 
 ## What's proved
 
@@ -152,6 +186,15 @@ From one record to the next (src/edition.stet, src/record.stet, src/bulletin.ste
 - The command writes no file until its checks have passed, and makes no bulletin before the write or
   after one that fails (src/main.stet).
 
+From the agreed reports to a notice's lines (src/notice.stet, src/trust.stet, src/main.stet):
+- Every district with a dry level in force is named on that level's line, and on no other dry
+  level's. It has "(kept in force)" there exactly if that level is kept.
+- Every district with no agreed figure is on the unknown line, and every one whose level in force is
+  unconfirmed is on the unconfirmed line.
+- A district goes unnamed exactly if it's normal. With at most f faulty offices, an honest one then
+  really measured at least 75% of normal there. There's no closing line unless a district is normal.
+- The command makes no notice until its checks have passed and any `--save` has been written.
+
 ## What's checked on every run
 
 The command prints no bulletin unless every honest office finished, all with the same reports. That
@@ -166,9 +209,12 @@ covers a simulator that lost a message which an office needed.
   sources that are shown. The whole bulletin is compared with a plain model's, on drawn surveys.
 - The heading, and the wording of the kept and changed rows. Drawn years of bulletins and records are
   compared with the model's too.
+- A notice's heading and titles, the order of its lines, and that they're all printed, with the right
+  closing line. Drawn years of notices are compared with the model's.
+- That `--brief` leaves the messages, the refusals and the saved record the same.
 - Which inputs and records are well formed, the options, the trace and the closing summary.
-- That the command hands exactly the agreed reports to the bulletin and the record, follows the
-  `--last` file, prints the bulletin and saves the record, though never onto the input.
+- That the command hands exactly the agreed reports to the bulletin or notice and to the record,
+  follows the `--last` file, prints the result and saves the record, though never onto the input.
 - That a kill, a power cut or a failing disk leaves the old record or the new one, whole, and that of
   two runs at once on one record, neither writes over the other's levels unseen.
 - The simulated network, faults and coin, and that the first delays and lies don't predict the flips.
@@ -205,4 +251,4 @@ in which the coin decides the bulletin, such as `--seed 54`.
 | progress, rounds, luck | The proofs that they can't get stuck |
 | trust | The proof that a liar can't make a district normal, or ease a warning |
 | edition, record, destination | The levels in force, their record, and the file that it's saved to |
-| survey, district, bulletin, transcript, main | The command |
+| survey, district, bulletin, notice, transcript, main | The command |
