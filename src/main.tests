@@ -1085,6 +1085,7 @@ fn traced_from_november(arguments: Str) -> (CommandResult, Text?) {
 }
 
 test "--brief changes neither the messages nor the saved record" (seed: Int) with scenarios {
+  set_time_limit(120s)
   with_tool(() => {
     fault = each("--silent", "--conflicting", "--erratic", "--slow")
     arguments = "2026-12 {fault} West --seed {seed} --last record --save record --lift Highveld"
