@@ -134,87 +134,97 @@ districts is left off, and none is wrapped.
 
 ## What's proved
 
-These hold for any number of offices from four up with at most f faulty, for any delay, order,
-repetition or loss of messages, and whatever the faulty offices say (src/agreement.stet):
+These rules hold for any number of offices from four up with at most f faulty, whatever the faulty
+ones say, and however messages are delayed, reordered, repeated or lost. They assume that nobody can
+forge an honest office's message.
+
+The proofs cover how the bulletin's rows, the notice's lines and the new record are worked out. It's
+only tested that the command gives those steps the right reports, last record and lifts, prints each
+row and line under the right title, and really saves the record.
+
+The offices agree (src/agreement.stet):
 - Honest offices that finish include the same versions of the same reports, whenever each finishes.
 - They include at least n - f reports, and so at least three.
 - If an honest office's report is included, it has the figures that the office filed.
 - No honest office votes against a report until n - f reports have won their votes, and a report
   that has won is included by every office that finishes.
-- A district's row is under normal rainfall only if an honest office really measured at least 75% of
-  normal there (src/trust.stet). That holds of the reports that the command makes its bulletin from.
 
-The offices can't get stuck, with the same faults (src/progress.stet, src/luck.stet):
-- Once no message between honest offices is still on its way, every honest office has finished.
-  Nobody waits for a faulty office, or for a message that no honest one will send.
-- Before an honest office may act on a round's coin, one side is already sure to be lucky, meaning
-  that no quorum will ever confirm the other in that round.
-- After a lucky flip, a vote that every honest office has begun is over by the next round whose coin
-  shows the same side, once the messages up to that round and the decisions have arrived.
-- An office that knows how a vote ended doesn't go on to another round of it (src/office.stet).
+The offices can't get stuck (src/progress.stet, src/luck.stet, src/office.stet):
+- Once every message between honest offices has arrived, they have all finished. Nobody waits for a
+  faulty office.
+- A vote goes in rounds, each with a flip of the coin. Before any honest office acts on a flip, either
+  yes or no has already lost its chance to win that round. The flip is lucky if it shows the other.
+- After a lucky flip, the vote is over by the next round whose coin shows the same side, provided
+  that every honest office has begun the vote and their messages arrive.
+- An office that knows how a vote ended doesn't go on to another round of it.
 
 That stops short of "they always finish", since an unlucky coin can prolong a vote for any number of
-rounds. All of these assume that nobody can forge an honest office's message, which is checked on
-every delivery.
+rounds.
 
-From the input to the bulletin's rows, for any agreed reports (src/survey.stet, src/district.stet,
-src/bulletin.stet):
-- If the input is accepted, each office files the figures that its JSON gives, and a district is
-  judged by exactly those that were filed under its name.
-- Each office has one row, under the agreed reports if it's included, and otherwise those left out.
-- Each district has one row, with its name and its status, in the input's order.
+The bulletin's rows (src/survey.stet, src/district.stet, src/bulletin.stet):
+- Each office files the figures that the input gives for it, and a district is judged by exactly the
+  agreed figures under its name.
+- Each office has one row, among the agreed reports if it's included, and otherwise those left out.
+- Each district has one row for this month, with its name and its level, in the input's order.
 - A district that no included report has a figure for is among the uncovered areas, marked unknown,
   and no other is.
 - A district with an agreed figure below 75% is among the warnings, with the level of its driest,
   however few offices measure it.
-- Any other district is under normal rainfall if at least f + 1 different offices have an agreed
-  figure for it, and otherwise among the unconfirmed areas, marked unconfirmed.
+- Any other district is normal if at least f + 1 different offices have an agreed figure for it, and
+  otherwise unconfirmed.
 
-From one record to the next (src/edition.stet, src/record.stet, src/bulletin.stet, src/trust.stet):
-- With at most f faulty offices, whatever they say, a district that's dry in the last record is in
-  the new one too. It's milder there only if it was lifted, or an honest office really measured the
-  new level or better there this month.
-- A dry level is kept exactly when the rule above says so and it isn't lifted. "since" carries over
-  while the level stays the same, and otherwise is this month.
+From month to month (src/edition.stet, src/record.stet, src/bulletin.stet):
+- A well-formed record passes its checks exactly when its month is before the input's, the input has
+  all of its dry districts, and each lift names one of those.
+- Unless it's lifted, a recorded dry level is kept exactly when this month's is milder and has fewer
+  than f + 1 agreed figures.
+- "since" carries over while the level stays the same, and otherwise is this month.
 - The level in force is never milder than this month's own, and is normal only if that is.
-- Every dry level in force has a row, as a warning or as kept. The changes have a row for exactly the
-  districts whose level in force has changed, in the input's order.
-- The new record has every district's level in force, in the input's order, and its JSON stands for
-  the same record.
-- Once a record has been read, it's followed exactly when its month is before the input's, the input
-  has all of its dry districts, and each lift names one of those.
-- The command writes no file until its checks have passed, and makes no bulletin before the write or
-  after one that fails (src/main.stet).
+- Every dry level in force has a row, as a warning or as kept.
+- The changes name exactly the districts whose level in force has changed, in the input's order.
+- The new record's JSON has every district, with its level in force and its "since".
 
-From the agreed reports to a notice's lines (src/notice.stet, src/trust.stet, src/main.stet):
+The notice's lines (src/notice.stet):
 - Every district with a dry level in force is named on that level's line, and on no other dry
-  level's. It has "(kept in force)" there exactly if that level is kept.
+  level's. "(kept in force)" is added exactly if that level is kept.
 - Every district with no agreed figure is on the unknown line, and every one whose level in force is
   unconfirmed is on the unconfirmed line.
-- A district goes unnamed exactly if it's normal. With at most f faulty offices, an honest one then
-  really measured at least 75% of normal there. There's no closing line unless a district is normal.
-- The command makes no notice until its checks have passed and any `--save` has been written.
+- A district goes unnamed exactly if it's normal. There's no closing line unless a district is normal.
+
+Liars alone can't bring good news (src/trust.stet):
+- A district is called normal, in a bulletin or by a notice's closing line, only if at least one
+  honest office really measured 75% of normal or more there.
+- A district that's dry in the last record is never dropped from the new one. Its level gets milder
+  only if it's lifted, or at least one honest office really measured the new level or better there
+  this month.
+
+Another honest office may still have measured a drought there, if its report was left out.
+
+The order of the command's steps (src/main.stet):
+- It writes no file until its checks have passed.
+- Any save comes before the bulletin or notice, and neither is made if the save reports a failure.
 
 ## What's checked on every run
 
-The command prints no bulletin unless every honest office finished, all with the same reports. That
-covers a simulator that lost a message which an office needed.
+- No message is delivered in an honest office's name unless that office sent it.
+- The command prints no bulletin or notice unless every honest office finished, all with the same
+  reports. That covers a simulator that lost a message which an office needed.
 
 ## What's only tested
 
 - That the votes do run out. It takes a fair coin, and a network that doesn't use the seed to
   predict it. Tests play random lies from any f offices against seven hostile schedules. One of
   those does predict the coin, and tries to keep a vote split for its first five rounds.
-- Turning the rows into text: the titles, the columns, and the figures, percentages, counts and
-  sources that are shown. The whole bulletin is compared with a plain model's, on drawn surveys.
-- The heading, and the wording of the kept and changed rows. Drawn years of bulletins and records are
-  compared with the model's too.
-- A notice's heading and titles, the order of its lines, and that they're all printed, with the right
-  closing line. Drawn years of notices are compared with the model's.
+- That the command checks the `--last` record, and makes the bulletin, the notice and the new record
+  from that record, the `--lift` options and exactly the agreed reports.
+- That every row and line is printed, in order and under the right heading and title, and that a
+  notice has the right closing line. Drawn years of bulletins, notices and records are compared with
+  a plain model's.
+- The details in a row: its figures, percentage, counts, source and "since", and all that a change
+  says after the district's name, such as "eased" and "emergency to warning".
 - That `--brief` leaves the messages, the refusals and the saved record the same.
-- Which inputs and records are well formed, the options, the trace and the closing summary.
-- That the command hands exactly the agreed reports to the bulletin or notice and to the record,
-  follows the `--last` file, prints the result and saves the record, though never onto the input.
+- Which inputs and records are well formed, the options, the trace and the "Simulation" section.
+- That `--save` writes the record or else reports a failure, and never writes onto the input.
 - That a kill, a power cut or a failing disk leaves the old record or the new one, whole, and that of
   two runs at once on one record, neither writes over the other's levels unseen.
 - The simulated network, faults and coin, and that the first delays and lies don't predict the flips.
