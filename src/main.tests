@@ -1115,3 +1115,35 @@ test "--brief changes no refusal" with scenarios {
     }
   })
 }
+
+fn refusal_to_replace(file: Str) -> CommandResult {
+  refusal(
+    "--save would replace {file}, which isn't the record that this run followed. "
+      + "Follow it with --last, remove it or choose another name"
+  )
+}
+
+test "a save replaces neither a record that wasn't followed nor another month's survey"
+    with scenarios {
+  with_tool(() => {
+    begin_in_november()
+    record = scenarios.read_file("record") else panic("it was saved")
+    expect run_command("2026-12 --silent West --save record --trace")
+      == refusal_to_replace("record")
+    expect run_command("2026-11 --save record") == refusal_to_replace("record")
+    expect run_command("2026-12 --last record --save 2027-01") == refusal_to_replace("2027-01")
+    expect scenarios.read_file("record") == record and scenarios.read_file("2027-01") == january
+
+    scenarios.write_file("copy", record)
+    expect run_command("2026-12 --silent West --last copy --save record --brief") == printed([
+      "Drought notice for 2026-12",
+      "Emergency: Far Ridge (kept in force).",
+      "Warning: Highveld (kept in force), Saltpan.",
+      "Watch: Riverbend, Thornbush.",
+      "Rainfall unconfirmed: Coastal.",
+      "Rainfall unknown: Far Ridge.",
+    ])
+    expect saved_lines("record").has("Far Ridge: emergency since 2026-11")
+    expect run_command("2026-12 --last copy --save record") == refusal_to_replace("record")
+  })
+}
