@@ -155,6 +155,13 @@ fn main() -> u8 {
   claim before bulletin.text(_, _, _) { Destination.save never failed }
   claim before Destination.save(_, _) { bulletin.text never called }
 
+  // The harm: a save destroys nothing but the record that this run followed.
+  claim before Destination.save(file, _) {
+    if file.found?.bytes is some(contents) and not contents.is_empty() {
+      any Record.parse(followed) returned _ { followed == contents }
+    }
+  }
+
   // A notice skips none of those checks, and doesn't skip the write.
   claim before notice.text(_, _, _) {
     plan_edition returned _ and any find_destination(given) returned _ {

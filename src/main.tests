@@ -1,4 +1,5 @@
 // These tests run the real main on a simulated machine.
+import file_details
 import json
 import random
 import server/scenarios { CommandResult, run_command }
@@ -1145,5 +1146,37 @@ test "a save replaces neither a record that wasn't followed nor another month's 
     ])
     expect saved_lines("record").has("Far Ridge: emergency since 2026-11")
     expect run_command("2026-12 --last copy --save record") == refusal_to_replace("record")
+  })
+}
+
+test "a save replaces a file exactly if it's empty, or has the very bytes that were followed"
+    with scenarios {
+  with_tool(() => {
+    scenarios.write_file("2026-12", december)
+    last = record_with("Saltpan", "watch")
+    scenarios.write_file("last", last)
+    contents: Text = each(
+      "",
+      "\n",
+      last,
+      "{last}\n",
+      last.trim_suffix("}"),
+      last.replace("watch", "WATCH"),
+      last.replace("2026-11", "2026-12"),
+      last.replace("2026-11", "2027-01"),
+      january,
+    )
+
+    scenarios.write_file("file", contents)
+    file_details.make_symlink("file", "link")
+    name = each("file", "link")
+    follows = each("", "--last last")
+    run = run_command("2026-12 --silent West --trace {follows} --save {name}")
+    if contents == "" or (follows != "" and contents == last) {
+      expect run.exit_code == 0 and saved_lines("file")[0] == "2026-12"
+    } else {
+      expect run == refusal_to_replace(name)
+      expect scenarios.read_file("file") == contents
+    }
   })
 }
