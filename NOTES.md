@@ -30,6 +30,8 @@ These hold while at most f offices are faulty, in whatever order messages arrive
 12. A notice names every district with a dry level in force, on that level's line and on no other dry
     level's.
 13. `--brief` changes only what's printed, and not the messages, the refusals or the saved record.
+14. `--save` never replaces an ordinary file's contents unless they're the record that this run
+    followed.
 
 ## Other rules
 - An office's districts are those that the input gives it figures for, and every office knows them
@@ -57,6 +59,7 @@ These hold while at most f offices are faulty, in whatever order messages arrive
 - Lifting a district twice is the same as lifting it once. `--lift` doesn't excuse a dry district
   that's missing from the input.
 - `--save` onto the input is refused by any name that leads to it, such as a link.
+- A file with only spaces or line breaks in it isn't empty, so `--save` won't replace it.
 - Refusals come before the trace. The record is written after the trace and before the bulletin, so
   a run that can't write it may have printed a trace.
 - If the `--save` file changes during a run, as when another run saves to it, the record counts as

@@ -92,16 +92,20 @@ by hand, in any order. A district that it lacks counts as having been unknown.
 
     {"month": "2026-12", "districts": {"Far Ridge": {"level": "emergency", "since": "2026-11"}}}
 
+`--save` replaces an ordinary file only if it's empty, or holds byte for byte what this run read by
+`--last`. So you can save in place, or follow an exact copy. To replace any other file, even this same
+month's record, remove it first.
+
 These exit with 2, and print no bulletin:
 - A malformed month, or a record that's missing, is malformed or has a "since" after its month.
 - A record whose month isn't before the input's. Months may be skipped.
 - A district that's dry in the record but missing from the input. Other missing ones are dropped.
 - `--lift` without `--last`, or of a district that isn't dry in the record.
-- `--save` onto the input, or a record that can't be written.
+- `--save` onto the input or another file that it may not replace, or a record that can't be written.
 
 ## A notice for radio and text messages
 
-    tmp/main examples/2026-11.json --save record.json --brief
+    tmp/main examples/2026-11.json --save november.json --brief
 
 prints
 
@@ -114,7 +118,7 @@ prints
 
 and then
 
-    tmp/main examples/2026-12.json --silent West --last record.json --brief
+    tmp/main examples/2026-12.json --silent West --last november.json --brief
 
 prints
 
@@ -200,8 +204,10 @@ Liars alone can't bring good news (src/trust.stet):
 
 Another honest office may still have measured a drought there, if its report was left out.
 
-The order of the command's steps (src/main.stet):
+The order of the command's steps (src/main.stet, src/destination.stet):
 - It writes no file until its checks have passed.
+- It saves over an ordinary file only if it found that empty, or with the very bytes that it read as
+  the last record. It then has the library replace the file only if it's still the same.
 - Any save comes before the bulletin or notice, and neither is made if the save reports a failure.
 
 ## What's checked on every run
@@ -224,7 +230,8 @@ The order of the command's steps (src/main.stet):
   says after the district's name, such as "eased" and "emergency to warning".
 - That `--brief` leaves the messages, the refusals and the saved record the same.
 - Which inputs and records are well formed, the options, the trace and the "Simulation" section.
-- That `--save` writes the record or else reports a failure, and never writes onto the input.
+- That `--save` writes the record or else reports a failure, never writes onto the input, and does
+  accept an empty file or the followed record.
 - That a kill, a power cut or a failing disk leaves the old record or the new one, whole, and that of
   two runs at once on one record, neither writes over the other's levels unseen.
 - The simulated network, faults and coin, and that the first delays and lies don't predict the flips.
@@ -240,10 +247,13 @@ in which the coin decides the bulletin, such as `--seed 54`.
   report shows the drought. The figure in any row may be the liar's.
 - A false alarm is kept in force like any other. Where fewer than f + 1 offices measure a district,
   only `--lift` can ease it.
-- `--save` without `--last` starts from nothing, and replaces any record that's there.
+- `--save` to a new or empty file, without `--last`, starts from nothing.
+- `--save` looks at its file once more just before it replaces it. What another program writes there
+  in that last instant may be lost, though two runs of this one take turns.
 - The record is saved before the bulletin is printed. A run that's cut short in between, or whose disk
   fails at the very end of the save, leaves the new record and no bulletin. Running that month again
-  takes the old record, so keep a copy, or save each month to a file of its own.
+  takes the old record, so keep a copy, or save each month to a file of its own. To save that month
+  again, first remove its new record.
 - The network mustn't know the coin. One that worked it out from the seed could, with one faulty
   office, keep a vote going for as long as it liked, though offices would never disagree.
 - An office doesn't withstand a flood. It keeps all that it hears, so a million junk votes cost it

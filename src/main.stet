@@ -76,15 +76,16 @@ fn assign(edit players: List<Player>, survey: Survey, names: [Text], behavior: B
   }
 }
 
+// The bytes of the record to follow on from. It may come from a pipe, so it's read only once.
+fn read_last(options: Options) -> List<u8>? { io.read((try options.last).path()) }
+
 // It's none if the run has nothing to do with records.
-fn plan_edition(survey: Survey, options: Options) -> Edition? {
+fn plan_edition(survey: Survey, options: Options, last_source: List<u8>?) -> Edition? {
   claim if succeeds and result is some(edition) and edition.last is some(last) {
     has_dry_districts(survey, last)
   }
 
-  if options.last is some(file) {
-    return Edition(survey, Record.parse(io.read(file.path())), options.lift)
-  }
+  if last_source is some(source) { return Edition(survey, Record.parse(source), options.lift) }
 
   if not options.lift.is_empty() { fail Invalid { reason: "--lift needs --last" } }
   if options.save is none { return none }
@@ -176,7 +177,11 @@ fn main() -> u8 {
 
   // This comes before the last record is read, so that any change after that read is noticed.
   destination = find_destination(options) catch e { return refuse("{e}") }
-  edition = plan_edition(survey, options) catch e { return refuse("{e}") }
+  last_source = read_last(options) catch e { return refuse("{e}") }
+  edition = plan_edition(survey, options, last_source) catch e { return refuse("{e}") }
+  if destination is some(file) {
+    file.check_replaceable(last_source) catch e { return refuse("{e}") }
+  }
 
   run = simulation.run(players, options.seed, envelope => {
     if options.trace { Console.print(transcript.line(survey, envelope)) }

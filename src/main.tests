@@ -872,6 +872,7 @@ fn begin_in_november() {
   scenarios.write_file("2026-11", november)
   scenarios.write_file("2026-12", december)
   scenarios.write_file("2027-01", january)
+  scenarios.write_file("record", "")  // A test may begin more than once.
   expect run_command("2026-11 --save record").exit_code == 0
 }
 
@@ -1178,5 +1179,37 @@ test "a save replaces a file exactly if it's empty, or has the very bytes that w
       expect run == refusal_to_replace(name)
       expect scenarios.read_file("file") == contents
     }
+  })
+}
+
+const readme: Str = embed "../README.md"
+
+// An indented block that follows a paragraph of just "prints" is the output of the command above.
+test "the examples in README.md run as shown, in order" with scenarios {
+  files: List<(Text, Text)> = [
+    ("examples/four-offices.json", example),
+    ("examples/2026-11.json", november),
+    ("examples/2026-12.json", december),
+  ]
+  with_tool(() => {
+    for (name, contents) in files { scenarios.write_file(name, contents) }
+    var output = "", compared = 0
+    for at, part in readme.split_text("\n\nprints\n\n").map(each => "{each}") {
+      if at > 0 {
+        lines = part.lines()
+        end = lines.find_where(line => not line.is_empty() and not line.starts_with("    "))
+        shown = lines[..end else lines.size].map(line => line.trim_prefix("    "))
+        expect output == shown.join("\n")
+        compared += 1
+      }
+
+      for line in part.lines() {
+        run = run_command(line.strip_prefix("    tmp/main ") else continue)
+        expect run.exit_code == 0 and run.stderr == ""
+        output = run.stdout
+      }
+    }
+
+    expect compared >= 3
   })
 }

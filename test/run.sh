@@ -77,6 +77,17 @@ mkdir folder
 expect_refusal "can't be written" december.json $silent --last record.json --save folder
 expect_refusal "isn't before" november.json --last record.json --save record.json
 
+# So is a record that the run doesn't follow. One that's read from a pipe counts as followed.
+ln record.json second.json
+for name in record.json second.json; do
+  expect_refusal "would replace $name" december.json --trace --save "$name"
+done
+
+cp record.json piped.json
+cat record.json | "$PROGRAM" december.json $silent --last /dev/stdin --save piped.json > out
+grep -q '"month": "2026-12"' piped.json
+"$PROGRAM" december.json $silent --save /dev/null > out
+
 # Wide has the 14 figures that it takes to ease it, and Narrow is one short. A save follows a link.
 ln -s record.json latest.json
 "$PROGRAM" december.json $silent --last record.json --save latest.json --lift district40 > out
