@@ -1213,3 +1213,22 @@ test "the examples in README.md run as shown, in order" with scenarios {
     expect compared >= 3
   })
 }
+
+test "a notice names a normal district whose driest report is missing" with scenarios {
+  with_tool(() => {
+    scenarios.write_file(
+      "survey",
+      """
+        \{
+          "month": "2026-12",
+          "normal_mm": \{"D": 100},
+          "offices": \{"A": \{"D": 80}, "B": \{"D": 80}, "C": \{"D": 5}, "E": \{}}
+        }
+        """,
+    )
+    scenarios.write_file("empty", "")
+    expect run_command("survey {each("--slow C", "--seed 54")} --save empty --brief")
+      == printed(["Drought notice for 2026-12", "Rainfall normal, but a report is missing: D."])
+    expect saved_lines("empty") == ["2026-12", "D: normal since 2026-12"]
+  })
+}
