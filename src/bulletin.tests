@@ -238,7 +238,7 @@ test "a notice is the plain model's bulletin boiled down, with a record or witho
   }
 }
 
-test "a notice leaves a district unnamed only if an honest office measured it as normal" {
+test "a notice leaves a district unnamed only if honest offices measured it, and none as dry" {
   var rng = random.new(1), unnamed = 0
   for _ in 0..100 {
     for issue in draw_year(edit rng) {
@@ -246,9 +246,11 @@ test "a notice leaves a district unnamed only if an honest office measured it as
       for normal in issue.sample.normals {
         if lists.contains(", {normal.district},") { continue }
         unnamed += 1
-        expect issue.outcome.honest.any(station => {
-          station.figure_for(normal.district) is some(real) and 4 * real.tenths >= 3 * normal.tenths
+        real = issue.outcome.honest.filter_map(station => {
+          (try station.figure_for(normal.district)).tenths
         })
+
+        expect not real.is_empty() and real.all(tenths => 4 * tenths >= 3 * normal.tenths)
       }
     }
   }

@@ -132,7 +132,8 @@ fn main() -> u8 {
     }
   }
 
-  // `trust.unnamed_districts_are_witnessed` applies to the notice.
+  // `trust.unnamed_districts_are_witnessed` and `unnamed_districts_hide_no_drought` apply to the
+  // notice.
   claim before notice.text(input, agreed, _) {
     any cast(_, _) returned offices {
       trust.has_few_lies(input, agreed, offices.map(player => player.behavior.is_faulty))

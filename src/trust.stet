@@ -62,6 +62,26 @@ pub proof fn unnamed_districts_are_witnessed(
   if is_normal(survey, subset, at) { own_level_has_a_witness(survey, subset, is_faulty, at) }
 }
 
+// The harm: the closing line never stands for a district that an honest office measured as dry,
+// whether or not its report was included.
+pub proof fn unnamed_districts_hide_no_drought(
+  survey: Survey,
+  subset: Subset,
+  is_faulty: [Bool],
+  edition: Edition?,
+  at: Size,
+) {
+  require has_few_lies(survey, subset, is_faulty), at < survey.districts.size
+  claim notice.standings(survey, subset, edition)[at].is_named()
+    or every office, filing in survey.offices {
+      is_faulty[office] or every position, filed_for in filing.districts {
+        if filed_for == at and filing.report.figures.get(position) is some(rainfall) {
+          4 * rainfall.units >= 3 * survey.districts[at].normal.units
+        }
+      }
+    }
+}
+
 // From one record to the next, a dry district stays, and gets milder only if it's lifted by hand or
 // an honest office measured its new level or better.
 pub proof fn liars_cannot_ease_a_warning(
