@@ -32,6 +32,8 @@ These hold while at most f offices are faulty, in whatever order messages arrive
 13. `--brief` changes only what's printed, and not the messages, the refusals or the saved record.
 14. `--save` never replaces an ordinary file's contents unless they're the record that this run
     followed.
+15. A notice's closing line never stands for a district that any honest office measured below 75% of
+    normal this month, whether or not its report was included.
 
 ## Other rules
 - An office's districts are those that the input gives it figures for, and every office knows them
@@ -64,5 +66,6 @@ These hold while at most f offices are faulty, in whatever order messages arrive
   a run that can't write it may have printed a trace.
 - If the `--save` file changes during a run, as when another run saves to it, the record counts as
   one that can't be written. The other's is left in place.
+- A report that's included but lacks a district's figure isn't "missing" in a notice.
 - The notice for an input with no districts is just its first line.
 - A notice prints names as they are, even one with a comma or with "(kept in force)" in it.

@@ -130,9 +130,14 @@ prints
     Rainfall unknown: Far Ridge.
 
 Districts go by their level in force, in the input's order. One with no agreed figure is marked
-unknown even if a dry level is kept for it. Only normal districts go unnamed, and the closing line
-stands for them. It reads "Rainfall was normal everywhere." if they're all normal. Any line with no
-districts is left off, and none is wrapped.
+unknown even if a dry level is kept for it. If a district is normal, but an office that measures it
+has its report left out, it's named after all the others:
+
+    Rainfall normal, but a report is missing: Riverbend.
+
+The other normal districts go unnamed, and the closing line stands for them. It reads "Rainfall was
+normal everywhere." if no district is named. Any line with no districts is left off, and none is
+wrapped.
 
 `--brief` works with every other option, and changes only what's printed. A trace still comes first.
 
@@ -193,16 +198,21 @@ The notice's lines (src/notice.stet):
   level's. "(kept in force)" is added exactly if that level is kept.
 - Every district with no agreed figure is on the unknown line, and every one whose level in force is
   unconfirmed is on the unconfirmed line.
-- A district goes unnamed exactly if it's normal. There's no closing line unless a district is normal.
+- A district is on the "report is missing" line exactly if it's normal, and an office that measures it
+  has its report left out.
+- Every other normal district goes unnamed, and no others do. There's a closing line exactly if one does.
 
 Liars alone can't bring good news (src/trust.stet):
 - A district is called normal, in a bulletin or by a notice's closing line, only if at least one
   honest office really measured 75% of normal or more there.
+- A notice's closing line never stands for a district that any honest office measured below 75% this
+  month, whether or not its report was included.
 - A district that's dry in the last record is never dropped from the new one. Its level gets milder
   only if it's lifted, or at least one honest office really measured the new level or better there
   this month.
 
-Another honest office may still have measured a drought there, if its report was left out.
+An honest office whose report was left out may still have measured a drought in a district that the
+bulletin and the record have as normal or eased. The notice names such a district.
 
 The order of the command's steps (src/main.stet, src/destination.stet):
 - It writes no file until its checks have passed.

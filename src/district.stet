@@ -88,6 +88,11 @@ pub fn District.figure_count(self, subset: Subset) -> Size {
   @gauges.count(gauge => figure(subset, gauge) is not none)
 }
 
+// Whether an office that measures it has its report left out.
+pub fn District.lacks_a_report(self, subset: Subset) -> Bool {
+  @gauges.any(gauge => subset.reports.get(gauge.office) is not some(some(_)))
+}
+
 // It's none if the report is left out, or if a faulty office made it too short.
 pub fn figure(subset: Subset, gauge: Gauge) -> Millimeters? {
   claim if subset.reports.get(gauge.office) is some(some(report)) {

@@ -195,6 +195,17 @@ pub fn Sample.notice(self, bulletin: [Text]) -> List<Text> {
     if not names.is_empty() { lines.push("{title}: {names.join(", ")}.") }
   }
 
+  // An office that's left out has a line to itself.
+  left_out = @stations.filter(station => bulletin.has(station.name))
+  doubtful = @normals.map(normal => normal.district).filter(district => {
+    not named.has(district) and left_out.any(station => station.figure_for(district) is not none)
+  })
+
+  if not doubtful.is_empty() {
+    lines.push("Rainfall normal, but a report is missing: {doubtful.join(", ")}.")
+    named.extend(doubtful)
+  }
+
   if named.size < @normals.size {
     lines.push("Rainfall was normal everywhere{if named.is_empty() { "" } else { " else" }}.")
   }

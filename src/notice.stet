@@ -7,7 +7,7 @@ import ./subset { Subset }
 import ./survey { Survey }
 
 // A district's level by this month's figures, and the one in force. They differ only if it's kept.
-pub type Standing { name: Text, own: Rating, in_force: Rating }
+pub type Standing { name: Text, own: Rating, in_force: Rating, lacks_a_report: Bool }
   claim @in_force == @own or @in_force.is_dry()
 
 fn Standing.new(district: District, group: Group, subset: Subset, edition: Edition?) -> Standing {
@@ -21,7 +21,7 @@ fn Standing.new(district: District, group: Group, subset: Subset, edition: Editi
 
   own = own_level(district.status(group, subset))
   in_force = edition?.ruling(district, group, subset).level else own
-  Standing { name: district.name, own, in_force }
+  Standing { name: district.name, own, in_force, lacks_a_report: district.lacks_a_report(subset) }
 }
 
 pub fn standings(survey: Survey, subset: Subset, edition: Edition?) -> List<Standing> {
@@ -29,17 +29,24 @@ pub fn standings(survey: Survey, subset: Subset, edition: Edition?) -> List<Stan
     result[at] == Standing(district, survey.group(), subset, edition)
   }
 
+  claim every at, standing in result {
+    standing.lacks_a_report == any office, filing in survey.offices {
+      filing.districts.has(at) and not subset.includes(office)
+    }
+  }
+
   survey.districts.map(district => Standing(district, survey.group(), subset, edition))
 }
 
-// The lines that name districts, in order. Without the last two, the closing line would pass off
-// districts with too few figures as normal.
+// The lines that name districts, in order. Without the last three, the closing line would pass off
+// districts as normal that have too few figures, or whose driest figure may be the missing one.
 table Line    | level: Rating | title: Str {
   emergency   | :emergency    | "Emergency"
   warning     | :warning      | "Warning"
   watch       | :watch        | "Watch"
   unconfirmed | :unconfirmed  | "Rainfall unconfirmed"
   unknown     | :unknown      | "Rainfall unknown"
+  normal      | :normal       | "Rainfall normal, but a report is missing"
 }
 
 claim every line: Line { line.level.name == line.name }
@@ -48,6 +55,11 @@ fn Line.names(self, district: Standing) -> Bool {
   claim if @level.is_dry() { result == (district.in_force == @level) }
   claim if self == :unconfirmed { result == (district.in_force == :unconfirmed) }
   claim if self == :unknown { result == (district.own == :unknown) }
+  claim if self == :normal {
+    result == (district.in_force == :normal and district.lacks_a_report)
+  }
+
+  if self == :normal and not district.lacks_a_report { return false }
 
   // A district with no included report is marked unknown even while a dry level is kept for it.
   @level == if self == :unknown { district.own } else { district.in_force }
@@ -81,16 +93,18 @@ fn Line.text(self, districts: [Standing]) -> Text? {
 pub fn Standing.is_named(self) -> Bool {
   claim result == any line: Line { line.names(self) }
 
-  // The harm: the closing line never stands for a district that isn't normal.
-  claim result == (@in_force != :normal)
+  // The harm: the closing line never stands for a district that isn't normal, or lacks a report.
+  claim result == (@in_force != :normal or @lacks_a_report)
 
   Line.all.any(line => line.names(self))
 }
 
 fn closing_line(districts: [Standing]) -> Text? {
-  claim (result is none) == every district in districts { district.in_force != :normal }
+  claim (result is none)
+    == every district in districts { district.in_force != :normal or district.lacks_a_report }
+
   claim if result == "Rainfall was normal everywhere." {
-    every district in districts { district.in_force == :normal }
+    every district in districts { district.in_force == :normal and not district.lacks_a_report }
   }
 
   if districts.all(district => district.is_named()) { return none }
