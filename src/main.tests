@@ -1232,3 +1232,16 @@ test "a notice names a normal district whose driest report is missing" with scen
     expect saved_lines("empty") == ["2026-12", "D: normal since 2026-12"]
   })
 }
+
+test "a second --save or --last is refused, and doesn't cancel the first" with scenarios {
+  with_tool(() => {
+    begin_in_november()
+    record = scenarios.read_file("record") else panic("it was saved")
+    scenarios.write_file("copy", record)
+    expect run_command("2026-12 --last record --save record --save backup")
+      == refusal("--save can be given only once")
+    expect run_command("2027-01 --last record --last copy --brief")
+      == refusal("--last can be given only once")
+    expect scenarios.read_file("record") == record and scenarios.read_file("backup") is none
+  })
+}
