@@ -51,6 +51,7 @@ These hold while at most f offices are faulty, in whatever order messages arrive
 - A report that lacks a district's figure doesn't count toward that district's f + 1.
 - Every section of a bulletin is always printed, and says "none" if it's empty.
 - An office can be given only one behavior, and only once.
+- If `--seed` is given more than once, the last one counts.
 - An honest office's report may be left out just for being late.
 - Reports and districts are printed in the input's order. Of equally dry figures, the first office's
   is shown. Percentages are rounded down.

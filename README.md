@@ -100,6 +100,7 @@ These exit with 2, and print no bulletin:
 - A malformed month, or a record that's missing, is malformed or has a "since" after its month.
 - A record whose month isn't before the input's. Months may be skipped.
 - A district that's dry in the record but missing from the input. Other missing ones are dropped.
+- `--save` or `--last` given more than once, even with the same file.
 - `--lift` without `--last`, or of a district that isn't dry in the record.
 - `--save` onto the input or another file that it may not replace, or a record that can't be written.
 

@@ -39,6 +39,15 @@ Options is cli.Cli {
   lift as "--lift DISTRICT"
 }
 
+// `cli.read` keeps only an option's last value. Its `reject_repeats` would refuse a second --seed
+// too, and a List would say "can be repeated" in the help. It takes no separate value that looks
+// like an option, so up to "--", each word that looks like this one is.
+fn is_repeated(option: Str) -> Bool {
+  words = Env.args().map(word => "{word}")
+  end = words.find("--") else words.size
+  words[..end].count(word => word.cut('=').0 == option) > 1
+}
+
 // Gives each office the behavior that the options ask for.
 fn cast(survey: Survey, options: Options) -> List<Player> {
   // Each office files the survey's figures, and the faults are few enough for the proofs to apply.
@@ -172,6 +181,10 @@ fn main() -> u8 {
   }
 
   options = cli.read<Options>("bulletin") catch e { return cli.report(e) }
+  for option in ["--save", "--last"] {
+    if is_repeated(option) { return refuse("{option} can be given only once") }
+  }
+
   source = io.read(options.file.path()) catch e { return refuse("{e}") }
   survey = Survey.parse(source) catch e { return refuse(e.reason) }
   players = cast(survey, options) catch e { return refuse(e.reason) }
