@@ -1281,3 +1281,23 @@ test "a name that looks like --save isn't a second one" with scenarios {
     expect run_command("--save record --silent=--save -- --save").exit_code == 0
   })
 }
+
+// A run that skipped months prints this on standard error.
+fn skip_warning(last: Str, now: Str) -> Text {
+  "bulletin: months were skipped: the record is for {last}, and the survey for {now}\n"
+}
+
+test "following a stale record is allowed, with a warning" with scenarios {
+  with_tool(() => {
+    begin_in_november()
+    notice = printed([
+      "Drought notice for 2027-01",
+      "Emergency: Saltpan, Far Ridge.",
+      "Warning: Highveld (kept in force).",
+      "Watch: Thornbush (kept in force).",
+      "Rainfall unconfirmed: Riverbend, Coastal.",
+    ])
+    expect run_command("2027-01 --silent North --last record --brief")
+      == CommandResult { ..notice, stderr: skip_warning("2026-11", "2027-01") }
+  })
+}
