@@ -830,6 +830,7 @@ test "seven offices follow on from an older record that was written by hand" wit
             G was silent.
 
           """,
+        stderr: skip_warning("2026-09", "2026-12"),
       }
   })
 }
@@ -1299,5 +1300,33 @@ test "following a stale record is allowed, with a warning" with scenarios {
     ])
     expect run_command("2027-01 --silent North --last record --brief")
       == CommandResult { ..notice, stderr: skip_warning("2026-11", "2027-01") }
+  })
+}
+
+// Months are counted from January of the year 0000.
+fn month_named(count: Int) -> Text { "{(count / 12).zero_pad(4)}-{(count % 12 + 1).zero_pad(2)}" }
+
+test "a run warns of a skip exactly if it succeeds, and a month lies between the two"
+    with scenarios {
+  with_tool(() => {
+    start = each(0, 11, 2026 * 12 + 10, 2026 * 12 + 11, 9998 * 12 + 10)
+    gap = each(0, 1, 2, 12, 13)
+    (last, now) = (month_named(start), month_named(start + gap))
+    scenarios.write_file("survey", example_for(now))
+    scenarios.write_file("record", "\{\"month\": \"{last}\", \"districts\": \{}}")
+    command = "survey --silent West --last record {each("", "--brief")}"
+
+    for mistake in ["--save nowhere/record", "--save cut", "--lift Saltpan"] {
+      refused = run_command("{command} {mistake}")
+      expect refused.exit_code == 2 and not refused.stderr.contains("skipped")
+    }
+
+    for save in ["", "--save record"] {
+      run = run_command("{command} {save}")
+      expect (run.exit_code == 0) == (gap > 0) and not run.stdout.contains("skipped")
+      if gap > 0 {
+        expect run.stderr == if gap == 1 { "" } else { skip_warning(last, now) }
+      }
+    }
   })
 }
