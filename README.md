@@ -92,13 +92,18 @@ by hand, in any order. A district that it lacks counts as having been unknown.
 
     {"month": "2026-12", "districts": {"Far Ridge": {"level": "emergency", "since": "2026-11"}}}
 
+Months may be skipped, but a dry level that began in one of them isn't in the record to be kept. So a
+run that skips any and succeeds ends with a line on standard error, with or without `--brief`:
+
+    bulletin: months were skipped: the record is for 2026-11, and the survey for 2027-01
+
 `--save` replaces an ordinary file only if it's empty, or holds byte for byte what this run read by
 `--last`. So you can save in place, or follow an exact copy. To replace any other file, even this same
 month's record, remove it first.
 
 These exit with 2, and print no bulletin:
 - A malformed month, or a record that's missing, is malformed or has a "since" after its month.
-- A record whose month isn't before the input's. Months may be skipped.
+- A record whose month isn't before the input's.
 - A district that's dry in the record but missing from the input. Other missing ones are dropped.
 - `--save` or `--last` given more than once, even with the same file.
 - `--lift` without `--last`, or of a district that isn't dry in the record.
@@ -240,7 +245,8 @@ The order of the command's steps (src/main.stet, src/destination.stet):
 - The details in a row: its figures, percentage, counts, source and "since", and all that a change
   says after the district's name, such as "eased" and "emergency to warning".
 - That `--brief` leaves the messages, the refusals and the saved record the same.
-- Which inputs and records are well formed, the options, the trace and the "Simulation" section.
+- Which inputs and records are well formed, the options, the trace, the "Simulation" section and the
+  line about skipped months.
 - That `--save` writes the record or else reports a failure, never writes onto the input, and does
   accept an empty file or the followed record.
 - That a kill, a power cut or a failing disk leaves the old record or the new one, whole, and that of

@@ -214,5 +214,13 @@ fn main() -> u8 {
     Console.print(summary(survey, players, run, options.seed).trim_end())
   }
 
+  // A stale record lacks any dry level that began after it, so that level can't be kept.
+  if edition is some(current)
+      and current.last is some(last)
+      and last.month.months_until(current.month) > 1 {
+    months = "the record is for {last.month}, and the survey for {current.month}"
+    Log.line("bulletin: months were skipped: {system.unquoted_line(months)}")
+  }
+
   0
 }
