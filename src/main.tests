@@ -1330,3 +1330,46 @@ test "a run warns of a skip exactly if it succeeds, and a month lies between the
     }
   })
 }
+
+test "a notice quotes a name that has a comma, on every line" with scenarios {
+  with_tool(() => {
+    scenarios.write_file(
+      "2027-01",
+      """
+        \{
+          "month": "2027-01",
+          "normal_mm": \{
+            "Highveld, East": 100, "Highveld": 100, "Saltpan": 40, "Riverbend": 120,
+            "Coastal, South": 140, "Far Ridge, Upper": 70, "Thornbush": 55
+          },
+          "offices": \{
+            "North": \{"Highveld": 90, "Highveld, East": 80, "Riverbend": 100, "Coastal, South": 140},
+            "East": \{"Highveld": 75, "Saltpan": 6.2, "Riverbend": 96},
+            "South": \{"Coastal, South": 151, "Thornbush": 50},
+            "West": \{
+              "Coastal, South": 20, "Riverbend": 110, "Far Ridge, Upper": 12.4,
+              "Thornbush": 50, "Saltpan": 7
+            }
+          }
+        }
+        """,
+    )
+    record = record_with("Highveld, East", "emergency").replace("2026-11", "2026-12")
+    scenarios.write_file("record", record)
+    expect run_command("2027-01 --silent West --last record --brief") == printed([
+      "Drought notice for 2027-01",
+      `Emergency: "Highveld, East" (kept in force), Saltpan.`,
+      "Rainfall unconfirmed: Thornbush.",
+      `Rainfall unknown: "Far Ridge, Upper".`,
+      `Rainfall normal, but a report is missing: Riverbend, "Coastal, South".`,
+      "Rainfall was normal everywhere else.",
+    ])
+  })
+}
+
+test "a name's own quotes and backslashes are printed as they are" with scenarios {
+  with_tool(() => {
+    expect notice_for(`"\"Old\" Hill, N\\S": 40, "\"Vale\"": 40`, ["", "", "", ""])
+      == printed(["Drought notice", `Rainfall unknown: ""Old" Hill, N\S", "Vale".`])
+  })
+}
