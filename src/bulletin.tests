@@ -242,9 +242,9 @@ test "a notice leaves a district unnamed only if honest offices measured it, and
   var rng = random.new(1), unnamed = 0
   for _ in 0..100 {
     for issue in draw_year(edit rng) {
-      lists = issue.brief.replace(" (kept in force)", "").replace(":", ",").replace(".", ",")
+      named = issue.brief.lines().flat_map(line => model.names_on(line))
       for normal in issue.sample.normals {
-        if lists.contains(", {normal.district},") { continue }
+        if named.has(normal.district) { continue }
         unnamed += 1
         real = issue.outcome.honest.filter_map(station => {
           (try station.figure_for(normal.district)).tenths
@@ -256,4 +256,20 @@ test "a notice leaves a district unnamed only if honest offices measured it, and
   }
 
   expect unnamed >= 50
+}
+
+test "a reader of a notice finds exactly the districts that are at each dry level" (seed: Int) {
+  var rng = random.new(seed)
+  for issue in draw_year(edit rng) {
+    for title in ["Emergency", "Warning", "Watch"] {
+      line = issue.brief.lines().first_where(each => each.starts_with("{title}: ")) else ""
+      in_force = issue.levels.filter(each => each.level == title.lower_ascii())
+      expect model.names_on(line) == in_force.map(each => each.district)
+    }
+
+    // Nor does any other line seem to name a district that doesn't exist.
+    for name in issue.brief.lines().flat_map(line => model.names_on(line)) {
+      expect issue.levels.any(each => each.district == name)
+    }
+  }
 }

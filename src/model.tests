@@ -12,7 +12,7 @@ pub data Sample { normals: List<Figure>, stations: List<Station> }
 pub fn Sample.draw(edit rng: random.Rng, max_offices: Int) -> Sample {
   var normals = List<Figure>()
   names: List<Text> = [
-    "Hill", "hill", "Far Hill", "Vale", "Île", "normal", "unknown", "unconfirmed",
+    "Hill", "hill", "Far Hill", "Vale", "Île", "normal", "unknown", "unconfirmed", "Hill, Vale", "Île,",
   ]
   for district in rng.sample(names, rng.below(names.size + 1)) {
     normals.push(Figure { district, tenths: rng.between(1, 2000) })
@@ -211,6 +211,21 @@ pub fn Sample.notice(self, bulletin: [Text]) -> List<Text> {
   }
 
   lines
+}
+
+// The names that a reader finds on a line of a notice, by splitting it at commas outside quotes.
+pub fn names_on(line: Str) -> List<Text> {
+  list = line.cut_text(": ").1 else return []
+  var names: List<Text> = [""], is_quoted = false
+  for c in list.trim_suffix(".").replace(" (kept in force)", "").chars {
+    match c {
+      '"' => is_quoted = not is_quoted
+      ',' if not is_quoted => names.push("")
+      else => names[names.size - 1].push_char(c)
+    }
+  }
+
+  names.map(name => "{name.trim()}")
 }
 
 // Printed lines in the model's form.
