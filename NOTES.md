@@ -69,4 +69,4 @@ These hold while at most f offices are faulty, in whatever order messages arrive
   one that can't be written. The other's is left in place.
 - A report that's included but lacks a district's figure isn't "missing" in a notice.
 - The notice for an input with no districts is just its first line.
-- A notice prints names as they are, even one with a comma or with "(kept in force)" in it.
+- Only an ASCII comma puts a name in quotes in a notice. Nothing in a name is escaped, even a quote.

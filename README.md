@@ -145,6 +145,13 @@ The other normal districts go unnamed, and the closing line stands for them. It 
 normal everywhere." if no district is named. Any line with no districts is left off, and none is
 wrapped.
 
+A name that contains a comma goes in double quotes, and is otherwise printed as it is:
+
+    Emergency: "Highveld, East" (kept in force), Saltpan.
+
+A name can still be misread in other ways. Two that differ only in case sound the same on the radio,
+and one may have quotes or "(kept in force)" in it. So choose names that can't be confused.
+
 `--brief` works with every other option, and changes only what's printed. A trace still comes first.
 
 ## What's proved
@@ -204,6 +211,7 @@ The notice's lines (src/notice.stet):
   level's. "(kept in force)" is added exactly if that level is kept.
 - Every district with no agreed figure is on the unknown line, and every one whose level in force is
   unconfirmed is on the unconfirmed line.
+- A name is put in double quotes exactly if it has a comma.
 - A district is on the "report is missing" line exactly if it's normal, and an office that measures it
   has its report left out.
 - Every other normal district goes unnamed, and no others do. There's a closing line exactly if one does.

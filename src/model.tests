@@ -12,7 +12,8 @@ pub data Sample { normals: List<Figure>, stations: List<Station> }
 pub fn Sample.draw(edit rng: random.Rng, max_offices: Int) -> Sample {
   var normals = List<Figure>()
   names: List<Text> = [
-    "Hill", "hill", "Far Hill", "Vale", "Île", "normal", "unknown", "unconfirmed", "Hill, Vale", "Île,",
+    "Hill", "hill", "Far Hill", "Vale", "Île", "normal", "unknown", "unconfirmed", "Hill, Vale",
+    "Île,",
   ]
   for district in rng.sample(names, rng.below(names.size + 1)) {
     normals.push(Figure { district, tenths: rng.between(1, 2000) })
@@ -185,9 +186,9 @@ pub fn Sample.notice(self, bulletin: [Text]) -> List<Text> {
       row = rows.first_where(each => each.starts_with("{district}|{level}|")) else continue
       named.add(district)
       if row.contains("|since ") {
-        names.push("{district} (kept in force)")
+        names.push("{in_a_notice(district)} (kept in force)")
       } else if level == "unknown" or not rows.any(each => each.contains("|since ")) {
-        names.push(district)
+        names.push(in_a_notice(district))
       }
     }
 
@@ -202,7 +203,8 @@ pub fn Sample.notice(self, bulletin: [Text]) -> List<Text> {
   })
 
   if not doubtful.is_empty() {
-    lines.push("Rainfall normal, but a report is missing: {doubtful.join(", ")}.")
+    names = doubtful.map(district => in_a_notice(district))
+    lines.push("Rainfall normal, but a report is missing: {names.join(", ")}.")
     named.extend(doubtful)
   }
 
@@ -211,6 +213,11 @@ pub fn Sample.notice(self, bulletin: [Text]) -> List<Text> {
   }
 
   lines
+}
+
+fn in_a_notice(name: Str) -> Text {
+  quote = if name.count(",") > 0 { `"` } else { "" }
+  "{quote}{name}{quote}"
 }
 
 // The names that a reader finds on a line of a notice, by splitting it at commas outside quotes.

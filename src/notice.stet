@@ -65,16 +65,24 @@ fn Line.names(self, district: Standing) -> Bool {
   @level == if self == :unknown { district.own } else { district.in_force }
 }
 
+// Commas separate a line's names, so a name that has one would read as two.
+fn list_item(name: Str) -> Text {
+  claim if name.bytes.has(',') { result == "\"{name}\"" } else { result == name }
+
+  if name.has(',') { "\"{name}\"" } else { name }
+}
+
 fn Line.label(self, district: Standing) -> Text {
   proved require @names(district)
   claim if @level.is_dry() and district.in_force != district.own {
-    result == "{district.name} (kept in force)"
+    result == "{list_item(district.name)} (kept in force)"
   } else {
-    result == district.name
+    result == list_item(district.name)
   }
 
   is_kept = @level != district.own
-  if is_kept { "{district.name} (kept in force)" } else { district.name }
+  name = list_item(district.name)
+  if is_kept { "{name} (kept in force)" } else { name }
 }
 
 // It's none if the line has nobody to name.
