@@ -1,12 +1,7 @@
 # Notes
 
 ## Open questions about the spec
-- **How should the notice word districts that are neither dry nor normal?** The ticket for `--brief`
-  names only the dry ones, and closes with "Rainfall was normal everywhere else." That would call an
-  unknown or unconfirmed district normal, against SPEC.md and rules 5 and 8. So the notice names
-  them too, after the dry levels: "Rainfall unconfirmed: Coastal." and "Rainfall unknown: Far Ridge."
-- **Should a kept district with no included report be named twice?** It is, as in the bulletin: on its
-  dry level's line, as the ticket asks, and on the unknown line, for rule 5.
+None.
 
 ## Rules that must always hold
 These hold while at most f offices are faulty, in whatever order messages arrive.

@@ -1,5 +1,8 @@
 # Reviews
 
+The owner has settled all nine questions below. The program has changed for 1, 3, 5, 6 and 7, as
+README.md now describes, and stays as it was for the others.
+
 ## 2027-01-08, at bcfa9cf: no bug found
 
 Tried on the built program:
