@@ -214,7 +214,8 @@ The notice's lines (src/notice.stet):
 - A name is put in double quotes exactly if it has a comma.
 - A district is on the "report is missing" line exactly if it's normal, and an office that measures it
   has its report left out.
-- Every other normal district goes unnamed, and no others do. There's a closing line exactly if one does.
+- A district goes unnamed exactly if it's normal and isn't on that line. There's a closing line
+  exactly if a district goes unnamed.
 
 Liars alone can't bring good news (src/trust.stet):
 - A district is called normal, in a bulletin or by a notice's closing line, only if at least one

@@ -40,8 +40,8 @@ Options is cli.Cli {
 }
 
 // `cli.read` keeps only an option's last value. Its `reject_repeats` would refuse a second --seed
-// too, and a List would say "can be repeated" in the help. It takes no separate value that looks
-// like an option, so up to "--", each word that looks like this one is.
+// too, and a List would say "can be repeated" in the help. Counting words is exact once it has
+// accepted them, since it refuses a separate value that looks like an option.
 fn is_repeated(option: Str) -> Bool {
   words = Env.args().map(word => "{word}")
   end = words.find("--") else words.size
