@@ -47,7 +47,7 @@ prints
 | `--conflicting OFFICE` | It tells half of the honest offices false figures and opposite votes. |
 | `--erratic OFFICE` | It drops, repeats, changes and invents messages. |
 | `--slow OFFICE` | It's honest, but its messages are very late. This doesn't count as a fault. |
-| `--seed N` | Decides the delays, the coin and the lies. The same seed gives the same run. |
+| `--seed N` | Decides the delays, the coin and the lies. The same seed gives the same run. Given twice, the last counts. |
 | `--trace` | First prints each message, with the tick at which it arrives. |
 | `--save FILE` | Writes a record of the levels in force. |
 | `--last FILE` | Follows on from an earlier month's record, which may be the `--save` file. |
@@ -276,6 +276,8 @@ in which the coin decides the bulletin, such as `--seed 54`.
 - `--save` to a new or empty file, without `--last`, starts from nothing.
 - `--save` looks at its file once more just before it replaces it. What another program writes there
   in that last instant may be lost, though two runs of this one take turns.
+- Output that's redirected to the `--save` file is lost, and the run still exits with 0. The file
+  ends up with just the new record.
 - The record is saved before the bulletin is printed. A run that's cut short in between, or whose disk
   fails at the very end of the save, leaves the new record and no bulletin. Running that month again
   takes the old record, so keep a copy, or save each month to a file of its own. To save that month
