@@ -1,17 +1,15 @@
 // These tests run the real main on a simulated machine.
 import file_details
-import json
 import random
 import server/scenarios { CommandResult, run_command }
 import ./coin { Coin }
+import ./command {
+  Figures, begin_in_november, dated, december, example, expect_refusal, four_offices, january,
+  november, printed, record_of, record_with, refusal, run_on, saved_lines, skip_warning, survey_of,
+  with_tool,
+}
 import ./message { Round }
 import ./model { Sample, Station }
-
-const example: Str = embed "../examples/four-offices.json"
-
-fn with_tool(scene: fn()) {
-  scenarios.run(main, autostart: false, files: [("in", example), ("cut", example[..40])], scene)
-}
 
 test "a silent office's report is left out, and the district that only it measures is unknown"
     with scenarios {
@@ -140,30 +138,20 @@ test "a district is unconfirmed once one of its two reports is left out" with sc
   })
 }
 
-// Writes a survey with the offices A to E, and then these.
-fn write_survey_with(more_offices: Str) {
-  scenarios.write_file(
-    "survey",
-    """
-      \{
-        "normal_mm": \{"Hill": 100, "Vale": 100, "Moor": 100, "Dune": 100, "Reef": 100},
-        "offices": \{
-          "A": \{"Hill": 75},
-          "B": \{"Hill": 80, "Vale": 90},
-          "C": \{"Vale": 90},
-          "D": \{"Moor": 75},
-          "E": \{"Dune": 74.9},
-          {more_offices}
-        }
-      }
-      """,
-  )
-}
+const five_districts = `"Hill": 100, "Vale": 100, "Moor": 100, "Dune": 100, "Reef": 100`
+
+const five_offices: List<Figures> = [
+  ("A", `"Hill": 75`),
+  ("B", `"Hill": 80, "Vale": 90`),
+  ("C", `"Vale": 90`),
+  ("D", `"Moor": 75`),
+  ("E", `"Dune": 74.9`),
+]
 
 test "six offices need two figures" with scenarios {
   with_tool(() => {
-    write_survey_with(`"F": {"Moor": 76}`)
-    expect run_command("survey") == CommandResult {
+    survey = survey_of(five_districts, five_offices + [("F", `"Moor": 76`)])
+    expect run_on(survey) == CommandResult {
       stdout: """
         Agreed reports (6 of 6)
           A  Hill 75.0 mm
@@ -200,8 +188,8 @@ test "six offices need two figures" with scenarios {
 
 test "seven offices need three figures" with scenarios {
   with_tool(() => {
-    write_survey_with(`"F": {}, "G": {"Hill": 120}`)
-    expect run_command("survey") == CommandResult {
+    survey = survey_of(five_districts, five_offices + [("F", ""), ("G", `"Hill": 120`)])
+    expect run_on(survey) == CommandResult {
       stdout: """
         Agreed reports (7 of 7)
           A  Hill 75.0 mm
@@ -238,8 +226,8 @@ test "seven offices need three figures" with scenarios {
 
 test "seven offices still need three figures when two are left out" with scenarios {
   with_tool(() => {
-    write_survey_with(`"F": {}, "G": {"Hill": 120}`)
-    expect run_command("survey --silent F --silent G") == CommandResult {
+    survey = survey_of(five_districts, five_offices + [("F", ""), ("G", `"Hill": 120`)])
+    expect run_on(survey, "--silent F --silent G") == CommandResult {
       stdout: """
         Agreed reports (5 of 7)
           A  Hill 75.0 mm
@@ -358,10 +346,6 @@ test "when every honest office sees a split, the coin decides what's in the bull
   })
 }
 
-fn refusal(message: Str) -> CommandResult {
-  CommandResult { exit_code: 2, stderr: "bulletin: {message}\n" }
-}
-
 test "a mistake is refused, and no bulletin is printed" with scenarios {
   with_tool(() => {
     expect run_command("x") == refusal(`"x": no such file or folder`)
@@ -375,12 +359,8 @@ test "a mistake is refused, and no bulletin is printed" with scenarios {
   })
 }
 
-// The example's figures, for this month.
-fn example_for(month: Str) -> Text { "\{\"month\": \"{month}\",{example[1..]}" }
-
 test "a month adds a heading after the trace, and changes nothing else" with scenarios {
   with_tool(() => {
-    scenarios.write_file("2026-11", example_for("2026-11"))
     plain = run_command("in --erratic West").stdout
     traced = run_command("in --erratic West --trace").stdout
     trace = traced.strip_suffix(plain) else panic("the bulletin comes last")
@@ -389,22 +369,8 @@ test "a month adds a heading after the trace, and changes nothing else" with sce
   })
 }
 
-// A saved record as another program would read it: its month, and then a line for each district.
-fn saved_lines(path: Str) -> List<Text> {
-  text = scenarios.read_file(path) else panic("no record was saved")
-  saved = json.parse(text)
-  var lines: List<Text> = [saved.at("month").text()]
-  for member in saved.at("districts").entries() {
-    entry = member.value
-    lines.push("{member.name}: {entry.at("level").text()} since {entry.at("since").text()}")
-  }
-
-  lines
-}
-
 test "a saved record has every district's level, in the input's order" with scenarios {
   with_tool(() => {
-    scenarios.write_file("2026-11", example_for("2026-11"))
     expect run_command("2026-11 --silent West --save record")
       == run_command("2026-11 --silent West")
     expect saved_lines("record") == [
@@ -421,20 +387,18 @@ test "a saved record has every district's level, in the input's order" with scen
 
 test "a save is refused without a month, or onto the input" with scenarios {
   with_tool(() => {
-    scenarios.write_file("dated", example_for("2026-11"))
     expect run_command("in --trace --save record")
       == refusal("--save and --last need the survey to give its month")
-    expect run_command("dated --trace --save {each("dated", "./dated")}")
-      == refusal(`--save would overwrite the input file, dated`)
+    expect run_command("2026-11 --trace --save {each("2026-11", "./2026-11")}")
+      == refusal(`--save would overwrite the input file, 2026-11`)
     expect scenarios.read_file("record") is none
-    expect scenarios.read_file("dated") == example_for("2026-11")
+    expect scenarios.read_file("2026-11") == november
   })
 }
 
 test "no bulletin is printed if its record can't be written" with scenarios {
   with_tool(() => {
-    scenarios.write_file("dated", example_for("2026-11"))
-    expect run_command("dated --save nowhere/record")
+    expect run_command("2026-11 --save nowhere/record")
       == refusal(`the record can't be written: "nowhere/record": no such file or folder`)
   })
 }
@@ -442,15 +406,14 @@ test "no bulletin is printed if its record can't be written" with scenarios {
 test "a warning is kept, with its first month, for as long as there are too few figures to ease it"
     with scenarios {
   with_tool(() => {
-    scenarios.write_file("survey", example_for("2026-11"))
-    expect run_command("survey --save record").exit_code == 0
+    begin_in_november()
     for (month, fault, figures) in [
       ("2026-12", "--silent West", 0),
       ("2027-01", "--conflicting West --seed 3", 1),
       ("9999-12", "--silent West", 0),
     ] {
-      scenarios.write_file("survey", example_for(month))
-      expect run_command("survey {fault} --last record --save record").stdout.contains("""
+      run = run_on(dated(month, example), "{fault} --last record --save record")
+      expect run.stdout.contains("""
         Warnings kept in force
           Far Ridge  emergency  since 2026-11 ({figures} of the 2 figures needed to ease it)
 
@@ -469,26 +432,9 @@ test "a warning is kept, with its first month, for as long as there are too few 
   })
 }
 
-// A record for 2026-11 with just this district.
-fn record_with(name: Str, level: Str) -> Text {
-  """
-    \{"month": "2026-11", "districts": \{"{name}": \{"level": "{level}", "since": "2026-10"}}}
-    """
-}
-
-// Not even a trace may be printed, and the saved record has to stay as it was.
-fn expect_refusal(arguments: Str, message: Str) {
-  before = scenarios.read_file("record")
-  expect run_command("{arguments} --trace --save record") == refusal(message)
-  expect scenarios.read_file("record") == before
-}
-
 test "a record that can't be followed is refused" with scenarios {
   with_tool(() => {
-    for month in ["2025-12", "2026-11", "2026-12"] {
-      scenarios.write_file(month, example_for(month))
-    }
-
+    scenarios.write_file("2025-12", dated("2025-12", example))
     scenarios.write_file("record", record_with("Saltpan", "watch"))
     expect run_command("in --last record")
       == refusal("--save and --last need the survey to give its month")
@@ -506,7 +452,7 @@ test "a record that can't be followed is refused" with scenarios {
 test "a recorded district that the input lacks is refused if it's dry, and otherwise dropped"
     with scenarios {
   with_tool(() => {
-    scenarios.write_file("survey", example_for("2026-12"))
+    scenarios.write_file("survey", dated("2026-12", example))
     for level in ["emergency", "warning", "watch"] {
       scenarios.write_file("record", record_with("Salt Pan", level))
       expect_refusal(
@@ -524,20 +470,11 @@ test "a recorded district that the input lacks is refused if it's dry, and other
   })
 }
 
-test "both new sections say none if nothing is kept and nothing has changed" with scenarios {
+test "the kept warnings and the changes say none if there are none" with scenarios {
   with_tool(() => {
     scenarios.write_file("record", record_with("Saltpan", "emergency"))
-    scenarios.write_file(
-      "2026-12",
-      """
-        \{
-          "month": "2026-12",
-          "normal_mm": \{"Saltpan": 40.0},
-          "offices": \{"North": \{"Saltpan": 6.2}, "East": \{}, "South": \{}, "West": \{}}
-        }
-        """,
-    )
-    expect run_command("2026-12 --silent West --last record") == CommandResult {
+    survey = dated("2026-12", survey_of(`"Saltpan": 40.0`, four_offices(north: `"Saltpan": 6.2`)))
+    expect run_on(survey, "--silent West --last record") == CommandResult {
       stdout: """
         Bulletin for 2026-12
 
@@ -576,13 +513,8 @@ test "both new sections say none if nothing is kept and nothing has changed" wit
   })
 }
 
-const november: Str = embed "../examples/2026-11.json"
-const december: Str = embed "../examples/2026-12.json"
-
 test "the changes are those of the level in force, so a kept level isn't one" with scenarios {
   with_tool(() => {
-    scenarios.write_file("2026-11", november)
-    scenarios.write_file("2026-12", december)
     expect run_command("2026-11 --save record") == CommandResult {
       stdout: """
         Bulletin for 2026-11
@@ -671,8 +603,6 @@ test "the changes are those of the level in force, so a kept level isn't one" wi
   })
 }
 
-const january: Str = embed "../examples/2027-01.json"
-
 test "a lift lets go of a level that would be kept, and isn't needed where figures ease it"
     with scenarios {
   with_tool(() => {
@@ -742,118 +672,100 @@ test "a lift lets go of a level that would be kept, and isn't needed where figur
 
 test "seven offices follow on from an older record that was written by hand" with scenarios {
   with_tool(() => {
-    scenarios.write_file(
-      "2026-12",
-      """
-        \{
-          "month": "2026-12",
-          "normal_mm": \{
-            "Ash": 100, "Birch": 100, "Cedar": 100, "Dune": 100,
-            "Elm": 100, "Fen": 100, "Gorse": 100, "Heath": 100
-          },
-          "offices": \{
-            "A": \{"Ash": 90, "Birch": 50},
-            "B": \{"Ash": 80, "Birch": 90},
-            "C": \{"Birch": 76},
-            "D": \{"Cedar": 24.9},
-            "E": \{"Fen": 49.9},
-            "F": \{"Dune": 100, "Elm": 95},
-            "G": \{"Heath": 10, "Ash": 85}
-          }
-        }
+    normals = `"Ash": 100, "Birch": 100, "Cedar": 100, "Dune": 100, `
+      + `"Elm": 100, "Fen": 100, "Gorse": 100, "Heath": 100`
+    survey = survey_of(normals, [
+      ("A", `"Ash": 90, "Birch": 50`),
+      ("B", `"Ash": 80, "Birch": 90`),
+      ("C", `"Birch": 76`),
+      ("D", `"Cedar": 24.9`),
+      ("E", `"Fen": 49.9`),
+      ("F", `"Dune": 100, "Elm": 95`),
+      ("G", `"Heath": 10, "Ash": 85`),
+    ])
+    last = record_of("2026-09", [
+      ("Heath", "warning", "2025-12"),
+      ("Elm", "emergency", "2026-09"),
+      ("Dune", "normal", "2026-01"),
+      ("Cedar", "watch", "2026-08"),
+      ("Birch", "emergency", "2026-07"),
+      ("Ash", "watch", "2026-06"),
+      ("Old Town", "normal", "2026-09"),
+    ])
+    scenarios.write_file("record", last)
+    options = "--silent F --silent G --last record --lift Elm --lift Cedar"
+    expect run_on(dated("2026-12", survey), options) == CommandResult {
+      stdout: """
+        Bulletin for 2026-12
+
+        Agreed reports (5 of 7)
+          A  Ash 90.0 mm, Birch 50.0 mm
+          B  Ash 80.0 mm, Birch 90.0 mm
+          C  Birch 76.0 mm
+          D  Cedar 24.9 mm
+          E  Fen 49.9 mm
+
+        Reports left out
+          F
+          G
+
+        District warnings
+          Birch  watch      50.0 mm, 50% of normal, from A
+          Cedar  emergency  24.9 mm, 24% of normal, from D
+          Fen    warning    49.9 mm, 49% of normal, from E
+
+        Warnings kept in force
+          Ash    watch    since 2026-06 (2 of the 3 figures needed to ease it)
+          Heath  warning  since 2025-12 (0 of the 3 figures needed to ease it)
+
+        Normal rainfall
+          none
+
+        Unconfirmed areas
+          Ash  unconfirmed  80.0 mm, 80% of normal, from B (2 of the 3 figures needed)
+
+        Uncovered areas
+          Dune   unknown  no agreed figure from F
+          Elm    unknown  no agreed figure from F
+          Gorse  unknown  no office measures it
+          Heath  unknown  no agreed figure from G
+
+        Changes since 2026-09
+          Birch  eased    emergency to watch
+          Cedar  raised   watch to emergency
+          Dune   changed  normal to unknown
+          Elm    lifted   emergency to unknown
+          Fen    raised   unknown to warning
+
+        Simulation (seed 1)
+          All 5 honest offices agreed. 2,394 messages were sent.
+          F was silent.
+          G was silent.
+
         """,
-    )
-    scenarios.write_file(
-      "record",
-      """
-        \{
-          "month": "2026-09",
-          "districts": \{
-            "Heath": \{"level": "warning", "since": "2025-12"},
-            "Elm": \{"level": "emergency", "since": "2026-09"},
-            "Dune": \{"level": "normal", "since": "2026-01"},
-            "Cedar": \{"level": "watch", "since": "2026-08"},
-            "Birch": \{"level": "emergency", "since": "2026-07"},
-            "Ash": \{"level": "watch", "since": "2026-06"},
-            "Old Town": \{"level": "normal", "since": "2026-09"}
-          }
-        }
-        """,
-    )
-    expect run_command("2026-12 --silent F --silent G --last record --lift Elm --lift Cedar")
-      == CommandResult {
-        stdout: """
-          Bulletin for 2026-12
-
-          Agreed reports (5 of 7)
-            A  Ash 90.0 mm, Birch 50.0 mm
-            B  Ash 80.0 mm, Birch 90.0 mm
-            C  Birch 76.0 mm
-            D  Cedar 24.9 mm
-            E  Fen 49.9 mm
-
-          Reports left out
-            F
-            G
-
-          District warnings
-            Birch  watch      50.0 mm, 50% of normal, from A
-            Cedar  emergency  24.9 mm, 24% of normal, from D
-            Fen    warning    49.9 mm, 49% of normal, from E
-
-          Warnings kept in force
-            Ash    watch    since 2026-06 (2 of the 3 figures needed to ease it)
-            Heath  warning  since 2025-12 (0 of the 3 figures needed to ease it)
-
-          Normal rainfall
-            none
-
-          Unconfirmed areas
-            Ash  unconfirmed  80.0 mm, 80% of normal, from B (2 of the 3 figures needed)
-
-          Uncovered areas
-            Dune   unknown  no agreed figure from F
-            Elm    unknown  no agreed figure from F
-            Gorse  unknown  no office measures it
-            Heath  unknown  no agreed figure from G
-
-          Changes since 2026-09
-            Birch  eased    emergency to watch
-            Cedar  raised   watch to emergency
-            Dune   changed  normal to unknown
-            Elm    lifted   emergency to unknown
-            Fen    raised   unknown to warning
-
-          Simulation (seed 1)
-            All 5 honest offices agreed. 2,394 messages were sent.
-            F was silent.
-            G was silent.
-
-          """,
-        stderr: skip_warning("2026-09", "2026-12"),
-      }
+      stderr: skip_warning("2026-09", "2026-12"),
+    }
   })
 }
 
 test "only a district that's dry in the last record can be lifted" with scenarios {
   with_tool(() => {
-    scenarios.write_file("survey", december)
     scenarios.write_file(
       "record",
       record_with("Far Ridge", each("normal", "unconfirmed", "unknown")),
     )
     expect run_command("in --lift Saltpan") == refusal("--lift needs --last")
-    expect_refusal("survey --lift Saltpan", "--lift needs --last")
+    expect_refusal("2026-12 --lift Saltpan", "--lift needs --last")
     for name in ["Far Ridge", "Saltpan", "Nowhere"] {
       expect_refusal(
-        "survey --last record --lift '{name}'",
+        "2026-12 --last record --lift '{name}'",
         "--lift names \"{name}\", which isn't dry in the record",
       )
     }
 
     scenarios.write_file("record", record_with("Gone", "watch"))
     expect_refusal(
-      "survey --last record --lift Gone",
+      "2026-12 --last record --lift Gone",
       `the record has "Gone" at watch, but it isn't in normal_mm`,
     )
   })
@@ -861,20 +773,10 @@ test "only a district that's dry in the last record can be lifted" with scenario
 
 test "a lift may be given twice, and leaves this month's own dry level in force" with scenarios {
   with_tool(() => {
-    scenarios.write_file("survey", december)
     scenarios.write_file("record", record_with("Thornbush", "emergency"))
-    output = run_command("survey --last record --lift Thornbush --lift Thornbush").stdout
+    output = run_command("2026-12 --last record --lift Thornbush --lift Thornbush").stdout
     expect model.columns_of(output).has("Thornbush|lifted|emergency to watch")
   })
-}
-
-// Writes the three months' surveys, and saves the first one's record.
-fn begin_in_november() {
-  scenarios.write_file("2026-11", november)
-  scenarios.write_file("2026-12", december)
-  scenarios.write_file("2027-01", january)
-  scenarios.write_file("record", "")  // A test may begin more than once.
-  expect run_command("2026-11 --save record").exit_code == 0
 }
 
 test "a run that's cut short leaves the old record or the new one" with scenarios {
@@ -893,20 +795,21 @@ test "of two runs at once on one record, neither loses the other's levels" with 
   })
 }
 
-fn printed(lines: [Text]) -> CommandResult { CommandResult { stdout: lines.join("\n") + "\n" } }
+const six_districts = `"Highveld": 90, "Riverbend": 120, "Saltpan": 40, `
+  + `"Thornbush": 55, "Coastal": 140, "Far Ridge": 70`
 
-// An example survey with a second figure for Coastal, from North, and for Far Ridge, from East.
-fn with_second_figures(survey: Str, coastal: Int, far_ridge: Int) -> Text {
-  survey
-    .replace(`"North": {`, "\"North\": \{ \"Coastal\": {coastal},")
-    .replace(`"East": {`, "\"East\": \{ \"Far Ridge\": {far_ridge},")
-}
+// November's figures, with a second one for Coastal and for Far Ridge.
+const confirmed_november = four_offices(
+  north: `"Coastal": 139, "Highveld": 31.5, "Riverbend": 102`,
+  east: `"Far Ridge": 13, "Riverbend": 96, "Saltpan": 6.2`,
+  south: `"Saltpan": 7, "Thornbush": 36, "Coastal": 151`,
+  west: `"Highveld": 35, "Far Ridge": 12.4`,
+)
 
 test "a notice has a line for each dry level, worst first, in place of the bulletin"
     with scenarios {
   with_tool(() => {
-    scenarios.write_file("survey", with_second_figures(example, coastal: 139, far_ridge: 13))
-    expect run_command("survey --brief") == printed([
+    expect run_on(survey_of(six_districts, confirmed_november), "--brief") == printed([
       "Drought notice",
       "Emergency: Saltpan, Far Ridge.",
       "Warning: Highveld.",
@@ -916,30 +819,30 @@ test "a notice has a line for each dry level, worst first, in place of the bulle
   })
 }
 
-fn new_year_survey(month: Str) -> Text {
-  """
-    \{
-      "month": "{month}",
-      "normal_mm": \{
-        "Highveld": 90, "Riverbend": 120, "Saltpan": 40,
-        "Thornbush": 55, "Coastal": 140, "Far Ridge": 70
-      },
-      "offices": \{
-        "North": \{"Highveld": 60, "Riverbend": 110, "Coastal": 135},
-        "East": \{"Riverbend": 90, "Saltpan": 9.9, "Far Ridge": 40},
-        "South": \{"Saltpan": 12, "Thornbush": 34, "Coastal": 142},
-        "West": \{"Highveld": 61, "Far Ridge": 38}
-      }
-    }
-    """
-}
-
 test "notices go by the levels in force, and save records that a bulletin can follow"
     with scenarios {
   with_tool(() => {
-    scenarios.write_file("2026-11", with_second_figures(november, coastal: 139, far_ridge: 13))
-    scenarios.write_file("2026-12", with_second_figures(december, coastal: 130, far_ridge: 11))
-    for month in ["2027-01", "2027-02"] { scenarios.write_file(month, new_year_survey(month)) }
+    confirmed_december = four_offices(
+      north: `"Coastal": 130, "Highveld": 54, "Riverbend": 84`,
+      east: `"Far Ridge": 11, "Riverbend": 91, "Saltpan": 15`,
+      south: `"Saltpan": 21, "Thornbush": 33, "Coastal": 138`,
+      west: `"Highveld": 58, "Far Ridge": 10.1`,
+    )
+    new_year = four_offices(
+      north: `"Highveld": 60, "Riverbend": 110, "Coastal": 135`,
+      east: `"Riverbend": 90, "Saltpan": 9.9, "Far Ridge": 40`,
+      south: `"Saltpan": 12, "Thornbush": 34, "Coastal": 142`,
+      west: `"Highveld": 61, "Far Ridge": 38`,
+    )
+    for (month, offices) in [
+      ("2026-11", confirmed_november),
+      ("2026-12", confirmed_december),
+      ("2027-01", new_year),
+      ("2027-02", new_year),
+    ] {
+      scenarios.write_file(month, dated(month, survey_of(six_districts, offices)))
+    }
+
     expect run_command("2026-11 --brief --lift Highveld") == refusal("--lift needs --last")
     expect run_command("2026-11 --save record --brief") == printed([
       "Drought notice for 2026-11",
@@ -1006,37 +909,23 @@ test "notices go by the levels in force, and save records that a bulletin can fo
   })
 }
 
-// Runs --brief on these districts, which North, East, South and West measure in that order.
-fn notice_for(normals: Str, figures: [Str; 4], month: Str? = none) -> CommandResult {
-  [north, east, south, west] = figures
-  dated = if month is some(given) { "\"month\": \"{given}\", " } else { "" }
-  scenarios.write_file(
-    "survey",
-    """
-      \{
-        {dated}"normal_mm": \{{normals}},
-        "offices": \{"North": \{{north}}, "East": \{{east}}, "South": \{{south}}, "West": \{{west}}}
-      }
-      """,
-  )
-  run_command("survey --brief")
-}
-
 test "the closing line stands for the districts that aren't named, if there are any"
     with scenarios {
   with_tool(() => {
-    expect notice_for(
+    wet = survey_of(
       `"Riverbend": 120, "Coastal": 140`,
-      [`"Riverbend": 90`, `"Riverbend": 125`, `"Coastal": 105`, `"Coastal": 151`],
-      month: "2027-03",
-    ) == printed(["Drought notice for 2027-03", "Rainfall was normal everywhere."])
-    expect notice_for(`"Thornbush": 40, "Saltpan": 40, "Highveld": 40`, [
-      `"Highveld": 20`,
-      `"Saltpan": 9.9`,
-      `"Thornbush": 29.9`,
-      `"Thornbush": 42`,
-    ]) == printed(["Drought notice", "Emergency: Saltpan.", "Watch: Thornbush, Highveld."])
-    expect notice_for("", ["", "", "", ""]) == printed(["Drought notice"])
+      four_offices(`"Riverbend": 90`, `"Riverbend": 125`, `"Coastal": 105`, `"Coastal": 151`),
+    )
+    expect run_on(dated("2027-03", wet), "--brief")
+      == printed(["Drought notice for 2027-03", "Rainfall was normal everywhere."])
+
+    dry = survey_of(
+      `"Thornbush": 40, "Saltpan": 40, "Highveld": 40`,
+      four_offices(`"Highveld": 20`, `"Saltpan": 9.9`, `"Thornbush": 29.9`, `"Thornbush": 42`),
+    )
+    expect run_on(dry, "--brief")
+      == printed(["Drought notice", "Emergency: Saltpan.", "Watch: Thornbush, Highveld."])
+    expect run_on(survey_of("", four_offices()), "--brief") == printed(["Drought notice"])
   })
 }
 
@@ -1051,14 +940,14 @@ test "a notice doesn't pass off an unknown or unconfirmed district as normal" wi
       "Rainfall unknown: Far Ridge.",
       "Rainfall was normal everywhere else.",
     ])
-    expect notice_for(`"Hill": 40`, ["", "", "", ""])
+    expect run_on(survey_of(`"Hill": 40`, four_offices()), "--brief")
       == printed(["Drought notice", "Rainfall unknown: Hill."])
-    expect notice_for(`"Hill": 40, "Vale": 40`, [`"Hill": 40`, `"Vale": 40`, `"Vale": 40`, ""])
-      == printed([
-        "Drought notice",
-        "Rainfall unconfirmed: Hill.",
-        "Rainfall was normal everywhere else.",
-      ])
+    offices = four_offices(`"Hill": 40`, `"Vale": 40`, `"Vale": 40`)
+    expect run_on(survey_of(`"Hill": 40, "Vale": 40`, offices), "--brief") == printed([
+      "Drought notice",
+      "Rainfall unconfirmed: Hill.",
+      "Rainfall was normal everywhere else.",
+    ])
   })
 }
 
@@ -1154,7 +1043,6 @@ test "a save replaces neither a record that wasn't followed nor another month's 
 test "a save replaces a file exactly if it's empty, or has the very bytes that were followed"
     with scenarios {
   with_tool(() => {
-    scenarios.write_file("2026-12", december)
     last = record_with("Saltpan", "watch")
     scenarios.write_file("last", last)
     contents: Text = each(
@@ -1217,18 +1105,10 @@ test "the examples in README.md run as shown, in order" with scenarios {
 
 test "a notice names a normal district whose driest report is missing" with scenarios {
   with_tool(() => {
-    scenarios.write_file(
-      "survey",
-      """
-        \{
-          "month": "2026-12",
-          "normal_mm": \{"D": 100},
-          "offices": \{"A": \{"D": 80}, "B": \{"D": 80}, "C": \{"D": 5}, "E": \{}}
-        }
-        """,
-    )
+    offices: List<Figures> = [("A", `"D": 80`), ("B", `"D": 80`), ("C", `"D": 5`), ("E", "")]
+    survey = dated("2026-12", survey_of(`"D": 100`, offices))
     scenarios.write_file("empty", "")
-    expect run_command("survey {each("--slow C", "--seed 54")} --save empty --brief")
+    expect run_on(survey, "{each("--slow C", "--seed 54")} --save empty --brief")
       == printed(["Drought notice for 2026-12", "Rainfall normal, but a report is missing: D."])
     expect saved_lines("empty") == ["2026-12", "D: normal since 2026-12"]
   })
@@ -1252,7 +1132,6 @@ test "a run that succeeds uses every record that it's given, however the options
 ) with scenarios {
   with_tool(() => {
     var rng = random.new(seed)
-    scenarios.write_file("2026-12", december)
     for name in ["last0", "last1"] { scenarios.write_file(name, record_with("Saltpan", "watch")) }
     saves = List.filled_by(rng.below(4), _ => "save{rng.below(2)}")
     lasts = List.filled_by(rng.below(3), _ => "last{rng.below(2)}")
@@ -1283,11 +1162,6 @@ test "a name that looks like --save isn't a second one" with scenarios {
   })
 }
 
-// A run that skipped months prints this on standard error.
-fn skip_warning(last: Str, now: Str) -> Text {
-  "bulletin: months were skipped: the record is for {last}, and the survey for {now}\n"
-}
-
 test "following a stale record is allowed, with a warning" with scenarios {
   with_tool(() => {
     begin_in_november()
@@ -1312,8 +1186,8 @@ test "a run warns of a skip exactly if it succeeds, and a month lies between the
     start = each(0, 11, 2026 * 12 + 10, 2026 * 12 + 11, 9998 * 12 + 10)
     gap = each(0, 1, 2, 12, 13)
     (last, now) = (month_named(start), month_named(start + gap))
-    scenarios.write_file("survey", example_for(now))
-    scenarios.write_file("record", "\{\"month\": \"{last}\", \"districts\": \{}}")
+    scenarios.write_file("survey", dated(now, example))
+    scenarios.write_file("record", record_of(last, []))
     command = "survey --silent West --last record {each("", "--brief")}"
 
     for mistake in ["--save nowhere/record", "--save cut", "--lift Saltpan"] {
@@ -1333,30 +1207,19 @@ test "a run warns of a skip exactly if it succeeds, and a month lies between the
 
 test "a notice quotes a name that has a comma, on every line" with scenarios {
   with_tool(() => {
-    scenarios.write_file(
-      "2027-01",
-      """
-        \{
-          "month": "2027-01",
-          "normal_mm": \{
-            "Highveld, East": 100, "Highveld": 100, "Saltpan": 40, "Riverbend": 120,
-            "Coastal, South": 140, "Far Ridge, Upper": 70, "Thornbush": 55
-          },
-          "offices": \{
-            "North": \{"Highveld": 90, "Highveld, East": 80, "Riverbend": 100, "Coastal, South": 140},
-            "East": \{"Highveld": 75, "Saltpan": 6.2, "Riverbend": 96},
-            "South": \{"Coastal, South": 151, "Thornbush": 50},
-            "West": \{
-              "Coastal, South": 20, "Riverbend": 110, "Far Ridge, Upper": 12.4,
-              "Thornbush": 50, "Saltpan": 7
-            }
-          }
-        }
-        """,
+    normals = `"Highveld, East": 100, "Highveld": 100, "Saltpan": 40, "Riverbend": 120, `
+      + `"Coastal, South": 140, "Far Ridge, Upper": 70, "Thornbush": 55`
+    offices = four_offices(
+      north: `"Highveld": 90, "Highveld, East": 80, "Riverbend": 100, "Coastal, South": 140`,
+      east: `"Highveld": 75, "Saltpan": 6.2, "Riverbend": 96`,
+      south: `"Coastal, South": 151, "Thornbush": 50`,
+      west: `"Coastal, South": 20, "Riverbend": 110, "Far Ridge, Upper": 12.4, `
+        + `"Thornbush": 50, "Saltpan": 7`,
     )
-    record = record_with("Highveld, East", "emergency").replace("2026-11", "2026-12")
-    scenarios.write_file("record", record)
-    expect run_command("2027-01 --silent West --last record --brief") == printed([
+    survey = dated("2027-01", survey_of(normals, offices))
+    last = record_of("2026-12", [("Highveld, East", "emergency", "2026-10")])
+    scenarios.write_file("record", last)
+    expect run_on(survey, "--silent West --last record --brief") == printed([
       "Drought notice for 2027-01",
       `Emergency: "Highveld, East" (kept in force), Saltpan.`,
       "Rainfall unconfirmed: Thornbush.",
@@ -1369,7 +1232,8 @@ test "a notice quotes a name that has a comma, on every line" with scenarios {
 
 test "a name's own quotes and backslashes are printed as they are" with scenarios {
   with_tool(() => {
-    expect notice_for(`"\"Old\" Hill, N\\S": 40, "\"Vale\"": 40`, ["", "", "", ""])
+    survey = survey_of(`"\"Old\" Hill, N\\S": 40, "\"Vale\"": 40`, four_offices())
+    expect run_on(survey, "--brief")
       == printed(["Drought notice", `Rainfall unknown: ""Old" Hill, N\S", "Vale".`])
   })
 }
