@@ -259,6 +259,53 @@ test "seven offices still need three figures when two are left out" with scenari
   })
 }
 
+test "two liars among seven offices are both left out, under the last seed given" with scenarios {
+  with_tool(() => {
+    survey = survey_of(`"Ash": 100.0, "Birch": 80.0, "Cedar": 40.0, "Dune": 20.0, "Elm": 60.0`, [
+      ("A", `"Ash": 90.0, "Birch": 20.0`),
+      ("B", `"Birch": 20.0, "Ash": 75.0`),
+      ("C", `"Ash": 110.0, "Cedar": "29.9"`),
+      ("D", ""),
+      ("E", `"Dune": 21.0`),
+      ("F", `"Elm": 10.0, "Ash": 95.0`),
+      ("G", `"Dune": 19.0`),
+    ])
+    expect run_on(survey, "--conflicting F --erratic G --seed 9 --seed -4") == CommandResult {
+      stdout: """
+        Agreed reports (5 of 7)
+          A  Ash 90.0 mm, Birch 20.0 mm
+          B  Birch 20.0 mm, Ash 75.0 mm
+          C  Ash 110.0 mm, Cedar 29.9 mm
+          D  no figures
+          E  Dune 21.0 mm
+
+        Reports left out
+          F
+          G
+
+        District warnings
+          Birch  warning  20.0 mm, 25% of normal, from A
+          Cedar  watch    29.9 mm, 74% of normal, from C
+
+        Normal rainfall
+          Ash  normal  75.0 mm, 75% of normal, from B
+
+        Unconfirmed areas
+          Dune  unconfirmed  21.0 mm, 105% of normal, from E (1 of the 3 figures needed)
+
+        Uncovered areas
+          Elm  unknown  no agreed figure from F
+
+        Simulation (seed -4)
+          All 5 honest offices agreed. 4,269 messages were sent.
+          F was conflicting.
+          G was erratic.
+
+        """,
+    }
+  })
+}
+
 test "a month adds a heading after the trace, and changes nothing else" with scenarios {
   with_tool(() => {
     plain = run_command("in --erratic West").stdout

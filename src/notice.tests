@@ -122,6 +122,99 @@ test "notices go by the levels in force, and save records that a bulletin can fo
   })
 }
 
+test "a month gets a notice without --save, and then a bulletin that saves in place"
+    with scenarios {
+  with_tool(() => {
+    normals = `"Hill": 100, "Vale": 100, "Moor": 100, "Dune": 100, `
+      + `"Reef": 100, "Fen": 100, "Heath": 100, "Coast": 100`
+    offices = four_offices(
+      north: `"Hill": 24.9, "Vale": 80, "Fen": 75, "Heath": 90`,
+      east: `"Moor": 74.9, "Fen": 99, "Heath": 76, "Coast": 120`,
+      south: `"Dune": 100, "Coast": 110`,
+      west: `"Reef": 10, "Fen": 30, "Vale": 85`,
+    )
+    survey = dated("2026-12", survey_of(normals, offices))
+    last = record_of("2026-11", [
+      ("Vale", "warning", "2026-09"),
+      ("Dune", "watch", "2026-11"),
+      ("Heath", "emergency", "2026-10"),
+      ("Reef", "unconfirmed", "2026-11"),
+      ("Coast", "normal", "2026-01"),
+    ])
+    scenarios.write_file("record", last)
+
+    expect run_on(survey, "--slow West --last record --lift Dune --brief") == printed([
+      "Drought notice for 2026-12",
+      "Emergency: Hill.",
+      "Warning: Vale (kept in force).",
+      "Watch: Moor.",
+      "Rainfall unconfirmed: Dune.",
+      "Rainfall unknown: Reef.",
+      "Rainfall normal, but a report is missing: Fen.",
+      "Rainfall was normal everywhere else.",
+    ])
+    expect scenarios.read_file("record") == last
+
+    expect run_on(survey, "--slow West --last record --save record --lift Dune") == CommandResult {
+      stdout: """
+        Bulletin for 2026-12
+
+        Agreed reports (3 of 4)
+          North  Hill 24.9 mm, Vale 80.0 mm, Fen 75.0 mm, Heath 90.0 mm
+          East   Moor 74.9 mm, Fen 99.0 mm, Heath 76.0 mm, Coast 120.0 mm
+          South  Dune 100.0 mm, Coast 110.0 mm
+
+        Reports left out
+          West
+
+        District warnings
+          Hill  emergency  24.9 mm, 24% of normal, from North
+          Moor  watch      74.9 mm, 74% of normal, from East
+
+        Warnings kept in force
+          Vale  warning  since 2026-09 (1 of the 2 figures needed to ease it)
+
+        Normal rainfall
+          Fen    normal  75.0 mm, 75% of normal, from North
+          Heath  normal  76.0 mm, 76% of normal, from East
+          Coast  normal  110.0 mm, 110% of normal, from South
+
+        Unconfirmed areas
+          Vale  unconfirmed  80.0 mm, 80% of normal, from North (1 of the 2 figures needed)
+          Dune  unconfirmed  100.0 mm, 100% of normal, from South (1 of the 2 figures needed)
+
+        Uncovered areas
+          Reef  unknown  no agreed figure from West
+
+        Changes since 2026-11
+          Hill   raised   unknown to emergency
+          Moor   raised   unknown to watch
+          Dune   lifted   watch to unconfirmed
+          Reef   changed  unconfirmed to unknown
+          Fen    changed  unknown to normal
+          Heath  eased    emergency to normal
+
+        Simulation (seed 1)
+          All 4 honest offices agreed. 556 messages were sent.
+          West was slow.
+
+        """,
+    }
+
+    expect saved_lines("record") == [
+      "2026-12",
+      "Hill: emergency since 2026-12",
+      "Vale: warning since 2026-09",
+      "Moor: watch since 2026-12",
+      "Dune: unconfirmed since 2026-12",
+      "Reef: unknown since 2026-12",
+      "Fen: normal since 2026-12",
+      "Heath: normal since 2026-12",
+      "Coast: normal since 2026-01",
+    ]
+  })
+}
+
 test "the closing line stands for the districts that aren't named, if there are any"
     with scenarios {
   with_tool(() => {
@@ -139,6 +232,8 @@ test "the closing line stands for the districts that aren't named, if there are 
     expect run_on(dry, "--brief")
       == printed(["Drought notice", "Emergency: Saltpan.", "Watch: Thornbush, Highveld."])
     expect run_on(survey_of("", four_offices()), "--brief") == printed(["Drought notice"])
+    expect run_on(dated("2027-02", survey_of("", four_offices())), "--brief")
+      == printed(["Drought notice for 2027-02"])
   })
 }
 
