@@ -3,87 +3,16 @@ import cli
 import io
 import system
 import ./bulletin
+import ./casting { cast }
 import ./destination { Destination }
 import ./edition { Edition, has_dry_districts }
-import ./faults { Behavior, Player }
 import ./notice
+import ./options { Options, check_no_repeats }
 import ./record { Record }
-import ./simulation { Run }
+import ./simulation
 import ./survey { Invalid, Survey }
 import ./transcript
 import ./trust
-
-// Has drought offices agree on their reports over a simulated network, and prints the bulletin.
-data Options {
-  file: cli.File,
-  silent: List<Text>,       // this office sends nothing
-  conflicting: List<Text>,  // this office tells half of the others false figures and votes
-  erratic: List<Text>,      // this office drops, repeats, changes and invents messages
-  slow: List<Text>,         // this office is honest, but its messages are very late
-  seed: Int = 1,            // decides the delays, the coin and the lies
-  trace: Bool,              // first print each message, with the tick at which it arrives
-  save: cli.File?,          // write the levels in force to this record
-  last: cli.File?,          // follow on from this record of an earlier month
-  lift: List<Text>,         // let this district's recorded dry level go, even without the figures
-  brief: Bool,              // print a short notice for radio and text messages, not the bulletin
-}
-
-Options is cli.Cli {
-  file as "FILE"
-  silent as "--silent OFFICE"
-  conflicting as "--conflicting OFFICE"
-  erratic as "--erratic OFFICE"
-  slow as "--slow OFFICE"
-  save as "--save FILE"
-  last as "--last FILE"
-  lift as "--lift DISTRICT"
-}
-
-// `cli.read` keeps only an option's last value. Its `reject_repeats` would refuse a second --seed
-// too, and a List would say "can be repeated" in the help. Counting words is exact once it has
-// accepted them, since it refuses a separate value that looks like an option.
-fn is_repeated(option: Str) -> Bool {
-  words = Env.args().map(word => "{word}")
-  end = words.find("--") else words.size
-  words[..end].count(word => word.cut('=').0 == option) > 1
-}
-
-// Gives each office the behavior that the options ask for.
-fn cast(survey: Survey, options: Options) -> List<Player> {
-  // Each office files the survey's figures, and the faults are few enough for the proofs to apply.
-  claim if succeeds {
-    result.size == survey.offices.size
-      and (every office, player in result { player.report == survey.offices[office].report })
-      and 3 * result.count(player => player.behavior.is_faulty) < result.size
-  }
-
-  var players = survey.offices.map(filing => {
-    Player { report: filing.report, forgery: survey.forgery(filing), behavior: :prompt }
-  })
-
-  assign(edit players, survey, options.silent, :silent)
-  assign(edit players, survey, options.conflicting, :conflicting)
-  assign(edit players, survey, options.erratic, :erratic)
-  assign(edit players, survey, options.slow, :slow)
-
-  faulty = players.count(player => player.behavior.is_faulty)
-  tolerated = survey.group().max_faulty()
-  if faulty > tolerated {
-    fail Invalid {
-      reason: "{players.size} offices can agree with at most {tolerated} faulty, and this has {faulty}",
-    }
-  }
-
-  players
-}
-
-fn assign(edit players: List<Player>, survey: Survey, names: [Text], behavior: Behavior) {
-  for name in names {
-    office = survey.find_office(name) else fail Invalid { reason: "no office is named \"{name}\"" }
-    if players[office].behavior != :prompt { fail Invalid { reason: "{name} is named twice" } }
-    players[office].behavior = behavior
-  }
-}
 
 // The bytes of the record to follow on from. It may come from a pipe, so it's read only once.
 fn read_last(options: Options) -> List<u8>? { io.read((try options.last).path()) }
@@ -109,26 +38,6 @@ fn find_destination(options: Options) -> Destination? {
   }
 
   Destination(path)
-}
-
-// What only the simulator knows. No office can tell which of the others are faulty.
-fn summary(survey: Survey, players: [Player], run: Run, seed: Int) -> Text {
-  honest = players.count(player => not player.behavior.is_faulty)
-  var text = "Simulation (seed {seed})\n"
-  text.add(
-    "  All {honest} honest offices agreed. {run.message_count.with_commas()} messages were sent.\n"
-  )
-  for office, player in players {
-    if player.behavior == :prompt { continue }
-    text.add("  {survey.offices[office].name} was {player.behavior.name}")
-    if run.subset.reports[office] is some(version) and version != player.report {
-      text.add(", and the agreed version of its report is the false one")
-    }
-
-    text.add(".\n")
-  }
-
-  text
 }
 
 fn refuse(message: Str) -> u8 { io.report(2, "bulletin: {system.unquoted_line(message)}") }
@@ -181,10 +90,7 @@ fn main() -> u8 {
   }
 
   options = cli.read<Options>("bulletin") catch e { return cli.report(e) }
-  for option in ["--save", "--last"] {
-    if is_repeated(option) { return refuse("{option} can be given only once") }
-  }
-
+  check_no_repeats() catch e { return refuse(e.reason) }
   source = io.read(options.file.path()) catch e { return refuse("{e}") }
   survey = Survey.parse(source) catch e { return refuse(e.reason) }
   players = cast(survey, options) catch e { return refuse(e.reason) }
@@ -211,7 +117,7 @@ fn main() -> u8 {
     Console.print(notice.text(survey, run.subset, edition))
   } else {
     Console.print(bulletin.text(survey, run.subset, edition))
-    Console.print(summary(survey, players, run, options.seed).trim_end())
+    Console.print(transcript.summary(survey, players, run, options.seed).trim_end())
   }
 
   // A stale record lacks any dry level that began after it, so that level can't be kept.

@@ -1,8 +1,10 @@
-// A line of text for each message that arrives.
+// What the command shows of a simulation: a line for each message that arrives, and a summary.
 import ./bulletin
+import ./faults { Player }
 import ./group { OfficeId }
 import ./message { Report, Round }
 import ./network { Envelope }
+import ./simulation { Run }
 import ./survey { Survey }
 
 pub fn line(survey: Survey, envelope: Envelope) -> Text {
@@ -31,4 +33,24 @@ fn round_text(survey: Survey, round: Round) -> Text {
 fn version_text(survey: Survey, author: OfficeId, version: Report) -> Text {
   filing = survey.offices.get(author) else return name(survey, author)
   "{filing.name}: {bulletin.figures_text(survey, filing, version)}"
+}
+
+// What only the simulator knows. No office can tell which of the others are faulty.
+pub fn summary(survey: Survey, players: [Player], run: Run, seed: Int) -> Text {
+  honest = players.count(player => not player.behavior.is_faulty)
+  var text = "Simulation (seed {seed})\n"
+  text.add(
+    "  All {honest} honest offices agreed. {run.message_count.with_commas()} messages were sent.\n"
+  )
+  for office, player in players {
+    if player.behavior == :prompt { continue }
+    text.add("  {survey.offices[office].name} was {player.behavior.name}")
+    if run.subset.reports[office] is some(version) and version != player.report {
+      text.add(", and the agreed version of its report is the false one")
+    }
+
+    text.add(".\n")
+  }
+
+  text
 }
