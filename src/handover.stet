@@ -15,6 +15,11 @@ pub type Handover { pub readonly edition: Edition, destination: Destination? }
 // Makes every check on --save, --last and --lift, and writes nothing. It's none if the run has
 // nothing to do with records.
 pub fn Handover.plan(survey: Survey, options: Options) -> Handover? {
+  claim if succeeds { find_destination(options) returned _ }
+  claim if succeeds and options.save is not none {
+    result is some(planned) and planned.destination is not none
+  }
+
   claim if succeeds and result is some(planned) and planned.edition.last is some(last) {
     has_dry_districts(survey, last)
   }
@@ -26,8 +31,7 @@ pub fn Handover.plan(survey: Survey, options: Options) -> Handover? {
     if destination is none { return none }
   }
 
-  // The last record may come from a pipe, so it's read only once.
-  followed = options.last.map(file => io.read(file.path()))
+  followed = read_last(options)
   edition = Edition(survey, followed.map(source => Record.parse(source)), options.lift)
   if destination is some(file) { file.check_replaceable(followed) }
   Handover { edition, destination }
@@ -42,6 +46,9 @@ fn find_destination(options: Options) -> Destination? {
 
   Destination(path)
 }
+
+// The bytes of the record to follow on from. It may come from a pipe, so it's read only once.
+fn read_last(options: Options) -> List<u8>? { io.read((try options.last).path()) }
 
 // Saves the levels that these reports leave in force, if --save asks for that.
 pub fn Handover.save(self, survey: Survey, subset: Subset) {

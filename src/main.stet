@@ -11,57 +11,12 @@ import ./notice
 import ./options { Options, check_no_repeats }
 import ./record { Record }
 import ./simulation
+import ./subset { Subset }
 import ./survey { Survey }
 import ./transcript
 import ./trust
 
 fn main() -> u8 {
-  // `trust.normal_rows_are_witnessed` applies to the bulletin that gets printed.
-  claim before bulletin.text(input, agreed, _) {
-    any cast(_, _) returned offices {
-      trust.has_few_lies(input, agreed, offices.map(player => player.behavior.is_faulty))
-    }
-  }
-
-  // `trust.unnamed_districts_are_witnessed` and `unnamed_districts_hide_no_drought` apply to the
-  // notice.
-  claim before notice.text(input, agreed, _) {
-    any cast(_, _) returned offices {
-      trust.has_few_lies(input, agreed, offices.map(player => player.behavior.is_faulty))
-    }
-  }
-
-  // `trust.liars_cannot_ease_a_warning` applies to the record that gets saved.
-  claim before Edition.record(planned, input, agreed) {
-    (if planned.last is some(last) { has_dry_districts(input, last) })
-      and any cast(_, _) returned offices {
-        trust.has_few_lies(input, agreed, offices.map(player => player.behavior.is_faulty))
-      }
-  }
-
-  // Nothing is written until every check has passed, and there's no bulletin if the write fails.
-  claim never uses files except [files.read, Destination.save]
-  claim before Destination.save(_, _) {
-    cast returned _ and handover.find_destination returned _ and Handover.plan returned _
-  }
-
-  claim before bulletin.text(_, _, _) { Destination.save never failed }
-  claim before Destination.save(_, _) { bulletin.text never called }
-
-  // The harm: a save destroys nothing but the record that this run followed.
-  claim before Destination.save(file, _) {
-    if file.found?.bytes is some(contents) and not contents.is_empty() {
-      any Record.parse(followed) returned _ { followed == contents }
-    }
-  }
-
-  // A notice skips none of those checks, and doesn't skip the write.
-  claim before notice.text(_, _, _) {
-    Handover.plan returned _ and any handover.find_destination(given) returned _ {
-      given.save is none or Destination.save returned _
-    }
-  }
-
   options = cli.read<Options>("bulletin") catch e { return cli.report(e) }
   publish(options) catch e {
     return io.report(2, "bulletin: {system.unquoted_line("{e}")}")
@@ -70,6 +25,7 @@ fn main() -> u8 {
   0
 }
 
+// Any failure is a refusal, and all but a failed save come before anything is printed.
 fn publish(options: Options) {
   check_no_repeats()
   survey = Survey.parse(io.read(options.file.path()))
@@ -89,4 +45,39 @@ fn publish(options: Options) {
   }
 
   if handover is some(planned) { planned.warn_of_skipped_months() }
+}
+
+// The proofs in trust.stet apply to the bulletin and the notice that get printed, and to the record
+// that gets saved.
+claim before bulletin.text(input, agreed, _) { has_few_lies_as_cast(input, agreed) }
+claim before notice.text(input, agreed, _) { has_few_lies_as_cast(input, agreed) }
+
+claim before Edition.record(planned, input, agreed) {
+  has_few_lies_as_cast(input, agreed)
+    and if planned.last is some(last) { has_dry_districts(input, last) }
+}
+
+// Whether these reports have few lies, going by the offices that this run cast as faulty.
+spec fn has_few_lies_as_cast(input: Survey, agreed: Subset) -> Bool {
+  any cast(_, _) returned offices {
+    trust.has_few_lies(input, agreed, offices.map(player => player.behavior.is_faulty))
+  }
+}
+
+// Nothing is written until every check has passed, and there's no bulletin if the write fails.
+claim never uses files except [files.read, Destination.save]
+claim before Destination.save(_, _) { cast returned _ and Handover.plan returned _ }
+claim before Destination.save(_, _) { bulletin.text never called }
+claim before bulletin.text(_, _, _) { Destination.save never failed }
+
+// A notice skips none of those checks, and doesn't skip the write.
+claim before notice.text(_, _, _) {
+  any Handover.plan(_, given) returned _ { given.save is none or Destination.save returned _ }
+}
+
+// The harm: a save destroys nothing but the record that this run followed.
+claim before Destination.save(file, _) {
+  if file.found?.bytes is some(contents) and not contents.is_empty() {
+    any Record.parse(followed) returned _ { followed == contents }
+  }
 }
