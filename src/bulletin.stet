@@ -4,8 +4,8 @@ import unicode
 import ./district { District, Gauge, Reading, Status, figure, figures_needed }
 import ./edition { Edition }
 import ./group { Group }
+import ./level { Level }
 import ./message { Report }
-import ./record { Rating }
 import ./subset { Subset }
 import ./survey { Filing, Survey, is_by_office }
 
@@ -100,6 +100,7 @@ spec fn lists_districts(rows: [Row], survey: Survey, subset: Subset, districts: 
   }
 }
 
+// It spells the words itself, so that a slip in `Status.level` would break the claim.
 spec fn shows(row: Row, district: District, status: Status) -> Bool {
   row.size == 3 and row[0] == district.name and match status {
     :unknown => row[1] == "unknown"
@@ -157,14 +158,13 @@ pub fn district_rows(survey: Survey, subset: Subset) -> DistrictRows {
     invariant rows.sorts(survey, subset, at)
 
     proof status_follows_the_filings(survey, subset, at)
-    match district.status(survey.group(), subset) {
-      :unknown => rows.uncovered.push([district.name, "unknown", why_unknown(survey, district)])
-      :unconfirmed(figure_count, reading) =>
-        rows.unconfirmed.push(unconfirmed_row(survey, district, figure_count, reading))
-      :measured(:normal, reading) =>
-        rows.normal.push(measured_row(survey, district, "normal", reading))
-      :measured(level, reading) =>
-        rows.warnings.push(measured_row(survey, district, level.name, reading))
+    status = district.status(survey.group(), subset)
+    row: Row = [district.name, status.level().name, status_details(survey, district, status)]
+    match status {
+      :unknown => rows.uncovered.push(row)
+      :unconfirmed(_, _) => rows.unconfirmed.push(row)
+      :measured(:normal, _) => rows.normal.push(row)
+      :measured(_, _) => rows.warnings.push(row)
     }
   }
 
@@ -228,7 +228,7 @@ spec fn lists_in_force(
   }
 }
 
-spec fn gives_level(row: Row, name: Text, level: Rating) -> Bool {
+spec fn gives_level(row: Row, name: Text, level: Level) -> Bool {
   row.size == 3 and row[0] == name and row[1] == level.name
 }
 
@@ -292,18 +292,13 @@ pub fn figures_text(survey: Survey, filing: Filing, report: Report) -> Text {
   if parts.is_empty() { "no figures" } else { parts.join(", ") }
 }
 
-fn measured_row(survey: Survey, district: District, level: Str, reading: Reading) -> Row {
-  [district.name, level, reading_text(survey, district, reading)]
-}
-
-fn unconfirmed_row(
-  survey: Survey,
-  district: District,
-  figure_count: Size,
-  reading: Reading,
-) -> Row {
-  shortfall = shortfall_text(survey, figure_count)
-  [district.name, "unconfirmed", "{reading_text(survey, district, reading)} ({shortfall})"]
+fn status_details(survey: Survey, district: District, status: Status) -> Text {
+  match status {
+    :unknown => why_unknown(survey, district)
+    :unconfirmed(figure_count, reading) =>
+      "{reading_text(survey, district, reading)} ({shortfall_text(survey, figure_count)})"
+    :measured(_, reading) => reading_text(survey, district, reading)
+  }
 }
 
 fn shortfall_text(survey: Survey, figure_count: Size) -> Text {

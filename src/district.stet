@@ -1,5 +1,6 @@
 // What the agreed reports say about a district.
 import ./group { Group, OfficeId }
+import ./level { Level, MeasuredLevel }
 import ./message { Millimeters }
 import ./subset { Subset }
 
@@ -10,12 +11,26 @@ pub data Gauge { office: OfficeId, position: Size }
 
 pub data District { name: Text, normal: NormalRainfall, gauges: List<Gauge> }
 
-pub type Level = normal | watch | warning | emergency
-
 pub data Reading { office: OfficeId, rainfall: Millimeters }
 
-// An unknown or unconfirmed district has no level, so it can't be mistaken for a normal one.
-pub type Status = unknown | unconfirmed(figure_count: Size, Reading) | measured(Level, Reading)
+// An unknown or unconfirmed district has a case of its own, so it can't pass for a measured one.
+pub type Status =
+  | unknown
+  | unconfirmed(figure_count: Size, Reading)
+  | measured(MeasuredLevel, Reading)
+
+// The level that this month's figures give by themselves.
+pub fn Status.level(self) -> Level {
+  claim (result == :unknown) == (self is :unknown)
+  claim (result == :unconfirmed) == (self is :unconfirmed(_, _))
+  claim if self is :measured(level, _) { result == level }
+
+  match self {
+    :unknown => :unknown
+    :unconfirmed(_, _) => :unconfirmed
+    :measured(level, _) => level
+  }
+}
 
 // How many agreed figures it takes to call a district normal, or to ease its level: enough to
 // include an honest one.
@@ -27,6 +42,7 @@ spec fn is_level_of(level: Level, rainfall: Int, normal: Int) -> Bool {
     :warning => normal <= 4 * rainfall < 2 * normal
     :watch => 2 * normal <= 4 * rainfall < 3 * normal
     :normal => 3 * normal <= 4 * rainfall
+    :unconfirmed | :unknown => false
   }
 }
 
@@ -110,7 +126,7 @@ pub fn District.percent_of_normal(self, rainfall: Millimeters) -> i128 {
   i128(rainfall.units) * 100 / i128(@normal.units)
 }
 
-fn level_for(percent: i128) -> Level {
+fn level_for(percent: i128) -> MeasuredLevel {
   if percent < 25 { return :emergency }
   if percent < 50 { return :warning }
   if percent < 75 { return :watch }

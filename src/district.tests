@@ -14,7 +14,7 @@ fn status_with(first: Report?, third: Report?) -> Status {
   karoo.status(four, Subset { reports: [first, report([0, 0]), third, report([0, 0])] })
 }
 
-fn level_at(rainfall: Millimeters) -> Level? {
+fn level_at(rainfall: Millimeters) -> MeasuredLevel? {
   :measured(level, _) = status_with(report([rainfall]), report([0, rainfall])) else return none
   level
 }

@@ -1,8 +1,9 @@
 // One month's edition of the bulletin, and the levels that it puts in force.
 import time { YearMonth }
-import ./district { District, Status, figure, figures_needed }
+import ./district { District, figure, figures_needed }
 import ./group { Group }
-import ./record { Entry, Rating, Record }
+import ./level { Level }
+import ./record { Entry, Record }
 import ./subset { Subset }
 import ./survey { Invalid, Survey }
 
@@ -75,34 +76,15 @@ fn check_no_warning_is_lost(survey: Survey, last: Record) {
   }
 }
 
-// The level that this month's figures give by themselves.
-pub table own_level(status: Status) -> Rating {
-  :measured(:emergency, _) => :emergency
-  :measured(:warning, _)   => :warning
-  :measured(:watch, _)     => :watch
-  :measured(:normal, _)    => :normal
-  :unconfirmed(_, _)       => :unconfirmed
-  :unknown                 => :unknown
-}
-
-// It's the word that the bulletin has beside the district's name.
-claim every status: Status {
-  match status {
-    :measured(level, _) => own_level(status).name == level.name
-    :unconfirmed(_, _) => own_level(status).name == "unconfirmed"
-    :unknown => own_level(status).name == "unknown"
-  }
-}
-
 // Why a level is in force: it's this month's own, it's kept from the last record, or it's this
 // month's own only because the recorded one was lifted.
 pub type Basis = own | kept | lifted
 
-pub data Ruling { level: Rating, since: YearMonth, basis: Basis }
+pub data Ruling { level: Level, since: YearMonth, basis: Basis }
 
 // Decides a district's level in force.
 pub fn Edition.ruling(self, district: District, group: Group, subset: Subset) -> Ruling {
-  spec measured = own_level(district.status(group, subset))
+  spec measured = district.status(group, subset).level()
   spec was = @last_level(district.name)
   spec agreed = district.gauges.count(gauge => figure(subset, gauge) is not none)
   spec would_keep = was.is_dry() and measured.is_milder_than(was) and agreed <= (group.size - 1) / 3
@@ -119,7 +101,7 @@ pub fn Edition.ruling(self, district: District, group: Group, subset: Subset) ->
   claim not result.level.is_milder_than(measured)
   claim if result.level == :normal { district.status(group, subset) is :measured(:normal, _) }
 
-  own = own_level(district.status(group, subset))
+  own = district.status(group, subset).level()
   fresh = Ruling { level: own, since: @month, basis: :own }
   recorded = @recorded(district.name) else return fresh
   if own == recorded.level { return Ruling { ..fresh, since: recorded.since } }
@@ -140,7 +122,7 @@ pub fn Edition.recorded(self, name: Str) -> Entry? {
   try (try @last).districts.get(name)
 }
 
-pub fn Edition.last_level(self, name: Str) -> Rating {
+pub fn Edition.last_level(self, name: Str) -> Level {
   claim if @recorded(name) is some(entry) { result == entry.level } else { result == :unknown }
 
   @recorded(name)?.level else :unknown
@@ -149,7 +131,7 @@ pub fn Edition.last_level(self, name: Str) -> Rating {
 pub type Change = raised | eased | lifted | changed
 
 // It's none if the level in force is still what it was.
-pub fn Ruling.change_from(self, was: Rating) -> Change? {
+pub fn Ruling.change_from(self, was: Level) -> Change? {
   claim (result is none) == (@level == was)
   claim if result is some(change) {
     (change == :lifted) == (@basis == :lifted) and match change {

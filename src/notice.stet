@@ -1,17 +1,17 @@
 // The short notice for radio and text messages.
 import ./district { District }
-import ./edition { Edition, own_level }
+import ./edition { Edition }
 import ./group { Group }
-import ./record { Rating }
+import ./level { Level }
 import ./subset { Subset }
 import ./survey { Survey }
 
 // A district's level by this month's figures, and the one in force. They differ only if it's kept.
-pub type Standing { name: Text, own: Rating, in_force: Rating, lacks_a_report: Bool }
+pub type Standing { name: Text, own: Level, in_force: Level, lacks_a_report: Bool }
   claim @in_force == @own or @in_force.is_dry()
 
 fn Standing.new(district: District, group: Group, subset: Subset, edition: Edition?) -> Standing {
-  claim result.name == district.name and result.own == own_level(district.status(group, subset))
+  claim result.name == district.name and result.own == district.status(group, subset).level()
   claim if edition is some(current) {
     ruling = current.ruling(district, group, subset)
     result.in_force == ruling.level and (result.in_force != result.own) == (ruling.basis == :kept)
@@ -19,7 +19,7 @@ fn Standing.new(district: District, group: Group, subset: Subset, edition: Editi
     result.in_force == result.own
   }
 
-  own = own_level(district.status(group, subset))
+  own = district.status(group, subset).level()
   in_force = edition?.ruling(district, group, subset).level else own
   Standing { name: district.name, own, in_force, lacks_a_report: district.lacks_a_report(subset) }
 }
@@ -40,13 +40,13 @@ pub fn standings(survey: Survey, subset: Subset, edition: Edition?) -> List<Stan
 
 // The lines that name districts, in order. Without the last three, the closing line would pass off
 // districts as normal that have too few figures, or whose driest figure may be the missing one.
-table Line    | level: Rating | title: Str {
-  emergency   | :emergency    | "Emergency"
-  warning     | :warning      | "Warning"
-  watch       | :watch        | "Watch"
-  unconfirmed | :unconfirmed  | "Rainfall unconfirmed"
-  unknown     | :unknown      | "Rainfall unknown"
-  normal      | :normal       | "Rainfall normal, but a report is missing"
+table Line    | level: Level | title: Str {
+  emergency   | :emergency   | "Emergency"
+  warning     | :warning     | "Warning"
+  watch       | :watch       | "Watch"
+  unconfirmed | :unconfirmed | "Rainfall unconfirmed"
+  unknown     | :unknown     | "Rainfall unknown"
+  normal      | :normal      | "Rainfall normal, but a report is missing"
 }
 
 claim every line: Line { line.level.name == line.name }

@@ -1,36 +1,10 @@
 // The levels that a bulletin leaves in force, as they're saved for later months and other programs.
 import json { Json }
 import time { YearMonth }
+import ./level { Level }
 import ./survey { Invalid, check_names }
 
-// The levels that rainfall can have, and the two that say there were too few figures to tell.
-pub table Rating | severity: Int {
-  emergency      | 3
-  warning        | 2
-  watch          | 1
-  normal         | 0
-  unconfirmed    | 0
-  unknown        | 0
-}
-
-pub fn Rating.is_dry(self) -> Bool {
-  claim result == (self is :emergency | :warning | :watch)
-
-  @severity > 0
-}
-
-pub fn Rating.is_milder_than(self, other: Rating) -> Bool {
-  claim result == match other {
-    :emergency => self != :emergency
-    :warning => self is not :emergency | :warning
-    :watch => not @is_dry()
-    :normal | :unconfirmed | :unknown => false
-  }
-
-  @severity < other.severity
-}
-
-pub data Entry { level: Rating, since: YearMonth }
+pub data Entry { level: Level, since: YearMonth }
 
 pub data Record { month: YearMonth, districts: Map<Text, Entry> }
 

@@ -4,10 +4,11 @@ import ./agreement
 import ./bulletin {
   Row, district_rows, has_figure, is_normal, source_count, status_follows_the_filings,
 }
-import ./edition { Edition, has_dry_districts, own_level }
+import ./edition { Edition, has_dry_districts }
 import ./group { OfficeId }
+import ./level { Level }
 import ./notice
-import ./record { Rating, Record }
+import ./record { Record }
 import ./region { Region }
 import ./subset { Subset }
 import ./survey { Survey }
@@ -108,7 +109,7 @@ pub proof fn liars_cannot_ease_a_warning(
 
   prove every at, district in survey.districts {
     if district.figure_count(subset) > survey.group().max_faulty() {
-      has_honest_witness(survey, is_faulty, at, own_level(district.status(survey.group(), subset)))
+      has_honest_witness(survey, is_faulty, at, district.status(survey.group(), subset).level())
     }
   } by {
     status_follows_the_filings(survey, subset, at)
@@ -120,7 +121,7 @@ proof fn own_level_has_a_witness(survey: Survey, subset: Subset, is_faulty: [Boo
   require has_few_lies(survey, subset, is_faulty), at < survey.districts.size
   require source_count(survey, subset, at) > (survey.offices.size - 1) / 3
 
-  spec level = own_level(survey.districts[at].status(survey.group(), subset))
+  spec level = survey.districts[at].status(survey.group(), subset).level()
   claim has_honest_witness(survey, is_faulty, at, level)
 
   status_follows_the_filings(survey, subset, at)
@@ -158,7 +159,7 @@ spec fn are_witnessed(rows: [Row], survey: Survey, is_faulty: [Bool]) -> Bool {
 
 // Whether an honest office really measured this level or better in this district. It goes by the
 // input's figures, and not by the agreed ones.
-spec fn has_honest_witness(survey: Survey, is_faulty: [Bool], at: Int, level: Rating) -> Bool {
+spec fn has_honest_witness(survey: Survey, is_faulty: [Bool], at: Int, level: Level) -> Bool {
   district = survey.districts.get(at) else return false
   any office, filing in survey.offices {
     is_faulty.get(office) == false and any position, filed_for in filing.districts {
@@ -169,7 +170,7 @@ spec fn has_honest_witness(survey: Survey, is_faulty: [Bool], at: Int, level: Ra
   }
 }
 
-spec fn is_at_least(level: Rating, rainfall: Int, normal: Int) -> Bool {
+spec fn is_at_least(level: Level, rainfall: Int, normal: Int) -> Bool {
   match level {
     :emergency => true
     :warning => 4 * rainfall >= normal
