@@ -13,6 +13,8 @@ pub table Level | severity: Int {
 // A level that figures really showed.
 pub type MeasuredLevel = Level where it is not :unconfirmed | :unknown
 
+pub type DryLevel = Level where it.is_dry()
+
 pub fn Level.is_dry(self) -> Bool {
   claim result == (self is :emergency | :warning | :watch)
 

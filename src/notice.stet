@@ -2,7 +2,7 @@
 import ./district { District }
 import ./edition { Edition }
 import ./group { Group }
-import ./level { Level }
+import ./level { DryLevel, Level }
 import ./subset { Subset }
 import ./survey { Survey }
 
@@ -38,31 +38,42 @@ pub fn standings(survey: Survey, subset: Subset, edition: Edition?) -> List<Stan
   survey.districts.map(district => Standing(district, survey.group(), subset, edition))
 }
 
-// The lines that name districts, in order. Without the last three, the closing line would pass off
-// districts as normal that have too few figures, or whose driest figure may be the missing one.
-table Line    | level: Level | title: Str {
-  emergency   | :emergency   | "Emergency"
-  warning     | :warning     | "Warning"
-  watch       | :watch       | "Watch"
-  unconfirmed | :unconfirmed | "Rainfall unconfirmed"
-  unknown     | :unknown     | "Rainfall unknown"
-  normal      | :normal      | "Rainfall normal, but a report is missing"
+// A line that names districts. Without the last three, the closing line would pass off districts
+// as normal that have too few figures, or whose driest figure may be the missing one.
+type Line = dry(DryLevel) | unconfirmed | unknown | report_missing
+
+const lines_in_order: List<Line> = [
+  :dry(:emergency),
+  :dry(:warning),
+  :dry(:watch),
+  :unconfirmed,
+  :unknown,
+  :report_missing,
+]
+
+fn Line.title(self) -> Text {
+  match self {
+    :dry(level) => level.name[..1].upper_ascii() + level.name[1..]
+    :unconfirmed => "Rainfall unconfirmed"
+    :unknown => "Rainfall unknown"
+    :report_missing => "Rainfall normal, but a report is missing"
+  }
 }
 
-claim every line: Line { line.level.name == line.name }
-
 fn Line.names(self, district: Standing) -> Bool {
-  claim if @level.is_dry() { result == (district.in_force == @level) }
+  claim if self is :dry(level) { result == (district.in_force == level) }
   claim if self == :unconfirmed { result == (district.in_force == :unconfirmed) }
   claim if self == :unknown { result == (district.own == :unknown) }
-  claim if self == :normal {
+  claim if self == :report_missing {
     result == (district.in_force == :normal and district.lacks_a_report)
   }
 
-  if self == :normal and not district.lacks_a_report { return false }
-
-  // A district with no included report is marked unknown even while a dry level is kept for it.
-  @level == if self == :unknown { district.own } else { district.in_force }
+  match self {
+    :dry(level) => district.in_force == level
+    :unconfirmed => district.in_force == :unconfirmed
+    :unknown => district.own == :unknown  // That's so even while a dry level is kept for it.
+    :report_missing => district.in_force == :normal and district.lacks_a_report
+  }
 }
 
 // Commas separate a line's names, so a name that has one would read as two.
@@ -74,13 +85,13 @@ fn list_item(name: Str) -> Text {
 
 fn Line.label(self, district: Standing) -> Text {
   proved require @names(district)
-  claim if @level.is_dry() and district.in_force != district.own {
+  claim if self is :dry(_) and district.in_force != district.own {
     result == "{list_item(district.name)} (kept in force)"
   } else {
     result == list_item(district.name)
   }
 
-  is_kept = @level != district.own
+  is_kept = self is :dry(level) and level != district.own
   name = list_item(district.name)
   if is_kept { "{name} (kept in force)" } else { name }
 }
@@ -90,12 +101,12 @@ fn Line.text(self, districts: [Standing]) -> Text? {
   claim (result is none) == every district in districts { not @names(district) }
   claim if result is some(words) {
     labels = districts.filter(district => @names(district)).map(district => @label(district))
-    words == "{@title}: {labels.join(", ")}."
+    words == "{@title()}: {labels.join(", ")}."
   }
 
   named = districts.filter(district => @names(district))
   if named.is_empty() { return none }
-  "{@title}: {named.map(district => @label(district)).join(", ")}."
+  "{@title()}: {named.map(district => @label(district)).join(", ")}."
 }
 
 pub fn Standing.is_named(self) -> Bool {
@@ -104,7 +115,7 @@ pub fn Standing.is_named(self) -> Bool {
   // The harm: the closing line never stands for a district that isn't normal, or lacks a report.
   claim result == (@in_force != :normal or @lacks_a_report)
 
-  Line.all.any(line => line.names(self))
+  lines_in_order.any(line => line.names(self))
 }
 
 fn closing_line(districts: [Standing]) -> Text? {
@@ -133,7 +144,7 @@ fn body(districts: [Standing]) -> List<Text> {
     closing_line(districts) == words or any line: Line { line.text(districts) == words }
   }
 
-  var lines = Line.all.filter_map(line => line.text(districts))
+  var lines = lines_in_order.filter_map(line => line.text(districts))
   if closing_line(districts) is some(closing) { lines.push(closing) }
   lines
 }
