@@ -1,13 +1,14 @@
 // The text of the bulletin. It depends only on the agreed reports and on what every office knew
 // beforehand, so offices that agree on the reports print the same bulletin.
 import unicode
-import ./district { District, Gauge, Reading, Status, figure, figures_needed }
+import ./district { District, Reading, Status, figures_needed }
 import ./edition { Edition }
+import ./evidence { is_covered, is_dry, is_normal, is_unconfirmed, status_follows_the_filings }
 import ./group { Group }
 import ./level { Level }
 import ./message { Report }
 import ./subset { Subset }
-import ./survey { Filing, Survey, is_by_office }
+import ./survey { Filing, Survey }
 
 // What a section with no rows says.
 pub const empty_section = "none"
@@ -47,68 +48,6 @@ pub fn text(survey: Survey, subset: Subset, edition: Edition? = none) -> Text {
   heading + sections.join("\n")
 }
 
-// Whether this office's report is included, with a figure that was filed for this district. This
-// and `is_dry` go by the offices' filings, and not by the gauges that the code follows.
-pub spec fn has_figure(survey: Survey, subset: Subset, office: Int, at: Int) -> Bool {
-  survey.offices.get(office) is some(filing) and any position, filed_for in filing.districts {
-    filed_for == at and figure(subset, Gauge { office, position }) is not none
-  }
-}
-
-spec fn is_covered(survey: Survey, subset: Subset, at: Int) -> Bool {
-  any office in 0..survey.offices.size { has_figure(survey, subset, office, at) }
-}
-
-pub spec fn source_count(survey: Survey, subset: Subset, at: Int) -> Int {
-  range_list(0, survey.offices.size).count(office => has_figure(survey, subset, office, at))
-}
-
-// Whether one of those figures is under 75% of the district's normal.
-spec fn is_dry(survey: Survey, subset: Subset, at: Int) -> Bool {
-  district = survey.districts.get(at) else return false
-  any office, filing in survey.offices {
-    any position, filed_for in filing.districts {
-      filed_for == at
-        and figure(subset, Gauge { office, position }) is some(rainfall)
-        and 4 * rainfall.units < 3 * district.normal.units
-    }
-  }
-}
-
-pub spec fn is_normal(survey: Survey, subset: Subset, at: Int) -> Bool {
-  source_count(survey, subset, at) > (survey.offices.size - 1) / 3
-    and not is_dry(survey, subset, at)
-}
-
-spec fn is_unconfirmed(survey: Survey, subset: Subset, at: Int) -> Bool {
-  is_covered(survey, subset, at)
-    and not is_dry(survey, subset, at)
-    and not is_normal(survey, subset, at)
-}
-
-// Whether there's one row for each of these offices, in order, and no other.
-spec fn lists_offices(rows: [Row], survey: Survey, offices: [Int]) -> Bool {
-  rows.size == offices.size
-    and every i, office in offices { rows[i].get(0) == survey.offices.get(office)?.name }
-}
-
-// The same for districts, each with its status beside its name.
-spec fn lists_districts(rows: [Row], survey: Survey, subset: Subset, districts: [Int]) -> Bool {
-  rows.size == districts.size and every i, at in districts {
-    survey.districts.get(at) is some(district)
-      and shows(rows[i], district, district.status(survey.group(), subset))
-  }
-}
-
-// It spells the words itself, so that a slip in `Status.level` would break the claim.
-spec fn shows(row: Row, district: District, status: Status) -> Bool {
-  row.size == 3 and row[0] == district.name and match status {
-    :unknown => row[1] == "unknown"
-    :unconfirmed(_, _) => row[1] == "unconfirmed"
-    :measured(level, _) => row[1] == level.name
-  }
-}
-
 fn report_rows(survey: Survey, subset: Subset) -> ReportRows {
   spec all = range_list(0, survey.offices.size)
   claim lists_offices(result.included, survey, all.filter(office => subset.includes(office)))
@@ -137,19 +76,6 @@ fn report_rows(survey: Survey, subset: Subset) -> ReportRows {
   ReportRows { included, left_out }
 }
 
-// Whether each of the first `count` districts is listed once, where the agreed figures put it.
-spec fn DistrictRows.sorts(self, survey: Survey, subset: Subset, count: Int) -> Bool {
-  all = range_list(0, count)
-  uncovered = all.filter(at => not is_covered(survey, subset, at))
-  dry = all.filter(at => is_dry(survey, subset, at))
-  normal = all.filter(at => is_normal(survey, subset, at))
-  unconfirmed = all.filter(at => is_unconfirmed(survey, subset, at))
-  lists_districts(@uncovered, survey, subset, uncovered)
-    and lists_districts(@warnings, survey, subset, dry)
-    and lists_districts(@normal, survey, subset, normal)
-    and lists_districts(@unconfirmed, survey, subset, unconfirmed)
-}
-
 pub fn district_rows(survey: Survey, subset: Subset) -> DistrictRows {
   claim result.sorts(survey, subset, survey.districts.size)
 
@@ -171,67 +97,6 @@ pub fn district_rows(survey: Survey, subset: Subset) -> DistrictRows {
   rows
 }
 
-// A district is unknown just when no included report has its figure, and normal just when more than
-// f do and none of those is dry. With fewer, it's unconfirmed.
-pub proof fn status_follows_the_filings(survey: Survey, subset: Subset, at: Size) {
-  require at < survey.districts.size
-
-  spec status = survey.districts[at].status(survey.group(), subset)
-  claim (status == :unknown) == not is_covered(survey, subset, at)
-  claim (status is :measured(:normal, _)) == is_normal(survey, subset, at)
-  claim (status is :unconfirmed(_, _)) == is_unconfirmed(survey, subset, at)
-  claim if status is :unconfirmed(count, _) { count == source_count(survey, subset, at) }
-  claim survey.districts[at].figure_count(subset) == source_count(survey, subset, at)
-
-  gauges = survey.districts[at].gauges
-  prove every office in 0..survey.offices.size {
-    has_figure(survey, subset, office, at) == has_agreed_gauge(gauges, subset, office)
-  }
-
-  gauges_count_offices(gauges, subset, survey.offices.size)
-  prove source_count(survey, subset, at) == gauges.count(gauge => figure(subset, gauge) is not none)
-}
-
-spec fn has_agreed_gauge(gauges: [Gauge], subset: Subset, office: Int) -> Bool {
-  any gauge in gauges { gauge.office == office and figure(subset, gauge) is not none }
-}
-
-// Counting a district's agreed figures counts each of their offices once.
-proof fn gauges_count_offices(gauges: [Gauge], subset: Subset, office_count: Size) {
-  require is_by_office(gauges), every gauge in gauges { gauge.office < office_count }
-  claim gauges.count(gauge => figure(subset, gauge) is not none)
-    == range_list(0, office_count).count(office => has_agreed_gauge(gauges, subset, office))
-  decreases gauges.size
-
-  if gauges.last() is some(last) {
-    earlier = gauges[..gauges.size - 1]
-    gauges_count_offices(earlier, subset, office_count)
-    count_differs_at(
-      range_list(0, office_count),
-      last.office,
-      office => has_agreed_gauge(gauges, subset, office),
-      office => has_agreed_gauge(earlier, subset, office),
-    )
-  }
-}
-
-// Whether there's one row for each of these districts, in order, with its level in force.
-spec fn lists_in_force(
-  rows: [Row],
-  districts: [District],
-  group: Group,
-  subset: Subset,
-  edition: Edition,
-) -> Bool {
-  rows.size == districts.size and every i, district in districts {
-    gives_level(rows[i], district.name, edition.ruling(district, group, subset).level)
-  }
-}
-
-spec fn gives_level(row: Row, name: Text, level: Level) -> Bool {
-  row.size == 3 and row[0] == name and row[1] == level.name
-}
-
 fn kept_rows(survey: Survey, subset: Subset, edition: Edition) -> List<Row> {
   spec kept =
     survey.districts.filter(each => edition.ruling(each, survey.group(), subset).basis == :kept)
@@ -246,20 +111,6 @@ fn kept_rows(survey: Survey, subset: Subset, edition: Edition) -> List<Row> {
   }
 
   rows
-}
-
-// Every dry level in force has a row, as a warning or as kept.
-pub proof fn dry_levels_are_listed(survey: Survey, subset: Subset, edition: Edition, at: Size) {
-  require at < survey.districts.size
-
-  spec district = survey.districts[at]
-  spec level = edition.ruling(district, survey.group(), subset).level
-  claim if level.is_dry() {
-    (any row in district_rows(survey, subset).warnings { gives_level(row, district.name, level) })
-      or any row in kept_rows(survey, subset, edition) { gives_level(row, district.name, level) }
-  }
-
-  status_follows_the_filings(survey, subset, at)
 }
 
 fn change_rows(survey: Survey, subset: Subset, edition: Edition) -> List<Row> {
@@ -322,4 +173,73 @@ fn section(title: Str, rows: [Row]) -> Text {
   var text = "{title}\n"
   for line in unicode.format_table(rows, []).lines() { text.add("  {line}\n") }
   text
+}
+
+// The rest says what the rows have to be, for the claims above.
+
+// Whether there's one row for each of these offices, in order, and no other.
+spec fn lists_offices(rows: [Row], survey: Survey, offices: [Int]) -> Bool {
+  rows.size == offices.size
+    and every i, office in offices { rows[i].get(0) == survey.offices.get(office)?.name }
+}
+
+// The same for districts, each with its status beside its name.
+spec fn lists_districts(rows: [Row], survey: Survey, subset: Subset, districts: [Int]) -> Bool {
+  rows.size == districts.size and every i, at in districts {
+    survey.districts.get(at) is some(district)
+      and shows(rows[i], district, district.status(survey.group(), subset))
+  }
+}
+
+// It spells the words itself, so that a slip in `Status.level` would break the claim.
+spec fn shows(row: Row, district: District, status: Status) -> Bool {
+  row.size == 3 and row[0] == district.name and match status {
+    :unknown => row[1] == "unknown"
+    :unconfirmed(_, _) => row[1] == "unconfirmed"
+    :measured(level, _) => row[1] == level.name
+  }
+}
+
+// Whether each of the first `count` districts is listed once, where the agreed figures put it.
+spec fn DistrictRows.sorts(self, survey: Survey, subset: Subset, count: Int) -> Bool {
+  all = range_list(0, count)
+  uncovered = all.filter(at => not is_covered(survey, subset, at))
+  dry = all.filter(at => is_dry(survey, subset, at))
+  normal = all.filter(at => is_normal(survey, subset, at))
+  unconfirmed = all.filter(at => is_unconfirmed(survey, subset, at))
+  lists_districts(@uncovered, survey, subset, uncovered)
+    and lists_districts(@warnings, survey, subset, dry)
+    and lists_districts(@normal, survey, subset, normal)
+    and lists_districts(@unconfirmed, survey, subset, unconfirmed)
+}
+
+// Whether there's one row for each of these districts, in order, with its level in force.
+spec fn lists_in_force(
+  rows: [Row],
+  districts: [District],
+  group: Group,
+  subset: Subset,
+  edition: Edition,
+) -> Bool {
+  rows.size == districts.size and every i, district in districts {
+    gives_level(rows[i], district.name, edition.ruling(district, group, subset).level)
+  }
+}
+
+spec fn gives_level(row: Row, name: Text, level: Level) -> Bool {
+  row.size == 3 and row[0] == name and row[1] == level.name
+}
+
+// Every dry level in force has a row, as a warning or as kept.
+pub proof fn dry_levels_are_listed(survey: Survey, subset: Subset, edition: Edition, at: Size) {
+  require at < survey.districts.size
+
+  spec district = survey.districts[at]
+  spec level = edition.ruling(district, survey.group(), subset).level
+  claim if level.is_dry() {
+    (any row in district_rows(survey, subset).warnings { gives_level(row, district.name, level) })
+      or any row in kept_rows(survey, subset, edition) { gives_level(row, district.name, level) }
+  }
+
+  status_follows_the_filings(survey, subset, at)
 }

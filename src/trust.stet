@@ -1,10 +1,9 @@
 // Agreement can't make a figure true. These proofs say why a reader can still trust "normal",
 // and a warning that has eased.
 import ./agreement
-import ./bulletin {
-  Row, district_rows, has_figure, is_normal, source_count, status_follows_the_filings,
-}
+import ./bulletin { Row, district_rows }
 import ./edition { Edition, has_dry_districts }
+import ./evidence { has_figure, is_normal, source_count, status_follows_the_filings }
 import ./group { OfficeId }
 import ./level { Level }
 import ./notice
