@@ -1,7 +1,8 @@
 // Which part each office plays in the simulation.
 import ./faults { Behavior, Player }
+import ./invalid { Invalid }
 import ./options { Options }
-import ./survey { Invalid, Survey }
+import ./survey { Survey }
 
 // Gives each office the behavior that the options ask for.
 pub fn cast(survey: Survey, options: Options) -> List<Player> {

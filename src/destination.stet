@@ -2,7 +2,7 @@
 // could lose a warning, whether it was there already or someone else saves it during the run.
 import file_changes { Snapshot }
 import io
-import ./survey { Invalid }
+import ./invalid { Invalid }
 
 // `found` is none for anything but a plain file or a free name, since a device may have no end.
 pub type Destination { path: Path, pub readonly found: Snapshot? }

@@ -2,10 +2,11 @@
 import time { YearMonth }
 import ./district { District, figure, figures_needed }
 import ./group { Group }
+import ./invalid { Invalid }
 import ./level { Level }
 import ./record { Entry, Record }
 import ./subset { Subset }
-import ./survey { Invalid, Survey }
+import ./survey { Survey }
 
 // `last` is the record that it follows on from, and `lifts` names the districts let go by hand.
 pub type Edition {

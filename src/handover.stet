@@ -4,10 +4,11 @@ import io
 import system
 import ./destination { Destination }
 import ./edition { Edition, has_dry_districts }
+import ./invalid { Invalid }
 import ./options { Options }
 import ./record { Record }
 import ./subset { Subset }
-import ./survey { Invalid, Survey }
+import ./survey { Survey }
 
 // A record is made from an edition, so only a run that has an edition can have a destination.
 pub type Handover { pub readonly edition: Edition, destination: Destination? }

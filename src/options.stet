@@ -1,6 +1,6 @@
 // The command line. The comments on Options are what --help prints.
 import cli
-import ./survey { Invalid }
+import ./invalid { Invalid }
 
 // Has drought offices agree on their reports over a simulated network, and prints the bulletin.
 pub data Options {

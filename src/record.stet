@@ -1,8 +1,9 @@
 // The levels that a bulletin leaves in force, as they're saved for later months and other programs.
 import json { Json }
 import time { YearMonth }
+import ./invalid { Invalid, explain }
 import ./level { Level }
-import ./survey { Invalid, check_names }
+import ./survey { check_names }
 
 pub data Entry { level: Level, since: YearMonth }
 
@@ -20,6 +21,8 @@ pub spec fn Record.has_no_later_since(self) -> Bool {
   every _, entry in @districts { entry.since <= @month }
 }
 
+const in_the_record = "in the record, "
+
 pub fn Record.parse(source: [u8]) -> Record {
   claim if succeeds {
     json.decode_strict<Record>(source) returns file
@@ -28,8 +31,7 @@ pub fn Record.parse(source: [u8]) -> Record {
   }
 
   record = json.decode_strict<Record>(source) catch e {
-    if e.path.is_empty() { fail Invalid { reason: "the record {e}" } }
-    fail malformed("{e.path} {e.reason}")
+    fail explain(e, "the record", in_the_record)
   }
 
   check_names(record.districts.keys()) catch e { fail malformed(e.reason) }
@@ -42,4 +44,4 @@ pub fn Record.parse(source: [u8]) -> Record {
   record
 }
 
-fn malformed(reason: Str) -> Invalid { Invalid { reason: "in the record, {reason}" } }
+fn malformed(reason: Str) -> Invalid { Invalid { reason: "{in_the_record}{reason}" } }

@@ -5,6 +5,7 @@ import unicode
 import ./bulletin { empty_section }
 import ./district { District, Gauge, NormalRainfall }
 import ./group { Group, OfficeId, min_offices }
+import ./invalid { Invalid, explain }
 import ./message { Millimeters, Report }
 
 data SurveyFile {
@@ -94,18 +95,12 @@ proof fn no_district_is_filed_twice(
   }
 }
 
-pub data Invalid { reason: Text }
-
-pub Invalid is Shown {
-  fn text(self) -> Text { @reason }
-}
-
 pub fn Survey.parse(source: [u8]) -> Survey {
   claim if succeeds {
     json.decode_strict<SurveyFile>(source) returns file and result.is_from(file)
   }
 
-  file = json.decode_strict<SurveyFile>(source) catch e { fail explain(e) }
+  file = json.decode_strict<SurveyFile>(source) catch e { fail explain(e, "the survey") }
   Survey.from_file(file)
 }
 
@@ -176,17 +171,6 @@ fn Filing.new(name: Str, figures: Map<Text, Millimeters>, positions: Map<Text, S
   }
 
   Filing { name, districts, report: Report { figures: figures.values() } }
-}
-
-// The error's own text hides the names in its path, which are what the user needs.
-fn explain(problem: json.Error) -> Invalid {
-  Invalid {
-    reason: if problem.path.is_empty() {
-      "the survey {problem}"
-    } else {
-      "{problem.path} {problem.reason}"
-    },
-  }
 }
 
 // An office whose report is left out has a line with just its name.
