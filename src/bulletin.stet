@@ -7,11 +7,9 @@ import ./evidence { is_covered, is_dry, is_normal, is_unconfirmed, status_follow
 import ./group { Group }
 import ./level { Level }
 import ./message { Report }
+import ./names { empty_list }
 import ./subset { Subset }
 import ./survey { Filing, Survey }
-
-// What a section with no rows says.
-pub const empty_section = "none"
 
 // The cells of one line. The first is the name of an office or a district.
 pub type Row = List<Text>
@@ -169,7 +167,7 @@ fn why_unknown(survey: Survey, district: District) -> Text {
 }
 
 fn section(title: Str, rows: [Row]) -> Text {
-  if rows.is_empty() { return "{title}\n  {empty_section}\n" }
+  if rows.is_empty() { return "{title}\n  {empty_list}\n" }
   var text = "{title}\n"
   for line in unicode.format_table(rows, []).lines() { text.add("  {line}\n") }
   text

@@ -3,7 +3,7 @@ import json { Json }
 import time { YearMonth }
 import ./invalid { Invalid, explain }
 import ./level { Level }
-import ./survey { check_names }
+import ./names { check_names }
 
 pub data Entry { level: Level, since: YearMonth }
 
