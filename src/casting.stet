@@ -1,5 +1,5 @@
 // Which part each office plays in the simulation.
-import ./faults { Behavior, Player }
+import ./faults { Behavior, Player, forge }
 import ./invalid { Invalid }
 import ./options { Options }
 import ./survey { Survey }
@@ -14,7 +14,7 @@ pub fn cast(survey: Survey, options: Options) -> List<Player> {
   }
 
   var players = survey.offices.map(filing => {
-    Player { report: filing.report, forgery: survey.forgery(filing), behavior: :prompt }
+    Player { report: filing.report, forgery: forge(survey, filing), behavior: :prompt }
   })
 
   assign(edit players, survey, options.silent, :silent)

@@ -1,7 +1,8 @@
 // The ways that a simulated office can misbehave.
 import random
 import ./group { OfficeId }
-import ./message { Choice, Message, Report, Round }
+import ./message { Choice, Message, Millimeters, Report, Round }
+import ./survey { Filing, Survey }
 
 // A slow office is honest, though nobody else can tell it from one that has stopped.
 pub table Behavior | is_faulty: Bool {
@@ -14,6 +15,17 @@ pub table Behavior | is_faulty: Bool {
 
 // `forgery` is the false version of this office's report, which any liar may spread.
 pub data Player { report: Report, forgery: Report, behavior: Behavior }
+
+// The false version of a report, which hides each shortfall and invents one everywhere else.
+pub fn forge(survey: Survey, filing: Filing) -> Report {
+  var figures = List<Millimeters>()
+  for position, rainfall in filing.report.figures {
+    normal = survey.districts[filing.districts[position]].normal
+    figures.push(if rainfall < normal { normal } else { 0 })
+  }
+
+  Report { figures }
+}
 
 // The faulty offices work together: they tell the same lies, to the same half of the honest ones.
 pub type Adversary { rng: random.Rng, players: List<Player>, is_misled: List<Bool> }

@@ -177,14 +177,3 @@ pub fn Survey.group(self) -> Group { Group { size: @offices.size } }
 pub fn Survey.find_office(self, name: Str) -> OfficeId? {
   try @offices.find_where(office => office.name == name)
 }
-
-// The false version of a report, which hides each shortfall and invents one everywhere else.
-pub fn Survey.forgery(self, filing: Filing) -> Report {
-  var figures = List<Millimeters>()
-  for position, rainfall in filing.report.figures {
-    normal = @districts[filing.districts[position]].normal
-    figures.push(if rainfall < normal { normal } else { 0 })
-  }
-
-  Report { figures }
-}

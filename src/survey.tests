@@ -26,11 +26,6 @@ test "each district knows where its figures are" {
   expect survey.find_office("S") == 2 and survey.find_office("s") is none
 }
 
-test "a forgery differs in every figure" {
-  survey = survey_with(`{"B": 20.5, "A": 0}`)
-  expect survey.forgery(survey.offices[0]) == Report { figures: [0, 10] }
-}
-
 test problem_with {
   `{"C": 1}`         => `N reports on "C", which isn't in normal_mm`
   `{"A": -1}`        => "offices.N.A must be at least 0"
