@@ -33,18 +33,18 @@ pub proof fn enough_are_included(region: Region, office: OfficeId) {
   }
 
   if region.outcome(office) is some(subset) {
-    record = region.history()
+    history = region.history()
     prove every author in 0..region.group.size {
-      if record.has_won(author) { subset.includes(author) }
+      if history.has_won(author) { subset.includes(author) }
     } by {
-      decisions_agree(record, author)
+      decisions_agree(history, author)
     }
 
-    prove record.winner_count() <= subset.included_count()
+    prove history.winner_count() <= subset.included_count()
     prove every author in 0..region.group.size {
-      if not subset.includes(author) { record.winner_count() >= region.group.quorum() }
+      if not subset.includes(author) { history.winner_count() >= region.group.quorum() }
     } by {
-      loss_needs_winners(record, author)
+      loss_needs_winners(history, author)
     }
   }
 }
@@ -82,104 +82,108 @@ pub proof fn winners_are_included(region: Region, office: OfficeId, author: Offi
 }
 
 // Two quorums share an honest office, which fills a slot only once.
-pub proof fn quorums_agree(record: History, a: Message, b: Message) {
-  require record.is_sound(), record.has_quorum(a), record.has_quorum(b), a.slot() == b.slot()
+pub proof fn quorums_agree(history: History, a: Message, b: Message) {
+  require history.is_sound(), history.has_quorum(a), history.has_quorum(b), a.slot() == b.slot()
   claim a == b
 
-  offices = range_list(0, record.group.size)
-  prove record.support(a) + record.support(b)
-    <= record.group.size
-      + offices.count(office => record.backs(office, a) and record.backs(office, b))
-  prove any office in offices { record.has_said(office, a) and record.has_said(office, b) }
+  offices = range_list(0, history.group.size)
+  prove history.support(a) + history.support(b)
+    <= history.group.size
+      + offices.count(office => history.backs(office, a) and history.backs(office, b))
+  prove any office in offices { history.has_said(office, a) and history.has_said(office, b) }
 }
 
-proof fn versions_agree(record: History, author: OfficeId, a: Report, b: Report) {
-  require record.is_sound(), record.was_said(:ready(author, a)), record.was_said(:ready(author, b))
+proof fn versions_agree(history: History, author: OfficeId, a: Report, b: Report) {
+  require history.is_sound(),
+    history.was_said(:ready(author, a)),
+    history.was_said(:ready(author, b))
   claim a == b
 
-  quorums_agree(record, :echo(author, a), :echo(author, b))
+  quorums_agree(history, :echo(author, a), :echo(author, b))
 }
 
-pub proof fn confirmed_was_estimated(record: History, round: Round, choice: Choice) {
-  require record.is_sound()
-  claim if record.has_quorum(:confirm(round, choice)) { record.was_said(:estimate(round, choice)) }
+pub proof fn confirmed_was_estimated(history: History, round: Round, choice: Choice) {
+  require history.is_sound()
+  claim if history.has_quorum(:confirm(round, choice)) {
+    history.was_said(:estimate(round, choice))
+  }
 
   // An honest office confirmed it, so an honest one picked it, so an honest one estimated it.
-  honest_backer(record, :confirm(round, choice))
+  honest_backer(history, :confirm(round, choice))
 }
 
 // A choice can't appear in a later round unless an honest office began the vote with it.
-pub proof fn estimate_goes_back(record: History, round: Round, choice: Choice) {
-  require record.is_sound(), record.was_said(:estimate(round, choice))
-  claim record.was_said(:estimate(Round { ..round, number: 0 }, choice))
+pub proof fn estimate_goes_back(history: History, round: Round, choice: Choice) {
+  require history.is_sound(), history.was_said(:estimate(round, choice))
+  claim history.was_said(:estimate(Round { ..round, number: 0 }, choice))
   decreases round.number
 
   if round.number > 0 {
     before = Round { ..round, number: round.number - 1 }
-    confirmed_was_estimated(record, before, choice)
-    estimate_goes_back(record, before, choice)
+    confirmed_was_estimated(history, before, choice)
+    estimate_goes_back(history, before, choice)
   }
 }
 
 // Once a round locks a choice, no honest office estimates the other in any later round.
-proof fn lock_holds(record: History, locked: Round, choice: Choice, round: Round, other: Choice) {
-  require record.is_sound(), record.locks(locked, choice)
+proof fn lock_holds(history: History, locked: Round, choice: Choice, round: Round, other: Choice) {
+  require history.is_sound(), history.locks(locked, choice)
   require round.author == locked.author, round.number > locked.number
-  require record.was_said(:estimate(round, other))
+  require history.was_said(:estimate(round, other))
   claim other == choice
   decreases round.number
 
   before = Round { ..round, number: round.number - 1 }
   if before == locked {
-    if record.has_quorum(:confirm(before, other)) {
-      quorums_agree(record, :confirm(locked, choice), :confirm(locked, other))
+    if history.has_quorum(:confirm(before, other)) {
+      quorums_agree(history, :confirm(locked, choice), :confirm(locked, other))
     }
   } else {
-    confirmed_was_estimated(record, before, other)
-    lock_holds(record, locked, choice, before, other)
+    confirmed_was_estimated(history, before, other)
+    lock_holds(history, locked, choice, before, other)
   }
 }
 
-pub proof fn locks_agree(record: History, author: OfficeId, yes_at: Size, no_at: Size) {
-  require record.is_sound(), record.locks(Round { author, number: yes_at }, :yes)
-  claim not record.locks(Round { author, number: no_at }, :no)
+pub proof fn locks_agree(history: History, author: OfficeId, yes_at: Size, no_at: Size) {
+  require history.is_sound(), history.locks(Round { author, number: yes_at }, :yes)
+  claim not history.locks(Round { author, number: no_at }, :no)
 
   yes_round = Round { author, number: yes_at }
   no_round = Round { author, number: no_at }
-  if record.locks(no_round, :no) {
+  if history.locks(no_round, :no) {
     // Whichever round is later has an estimate that the earlier one's lock rules out.
-    confirmed_was_estimated(record, no_round, :no)
-    confirmed_was_estimated(record, yes_round, :yes)
-    if yes_at < no_at { lock_holds(record, yes_round, :yes, no_round, :no) }
-    if no_at < yes_at { lock_holds(record, no_round, :no, yes_round, :yes) }
+    confirmed_was_estimated(history, no_round, :no)
+    confirmed_was_estimated(history, yes_round, :yes)
+    if yes_at < no_at { lock_holds(history, yes_round, :yes, no_round, :no) }
+    if no_at < yes_at { lock_holds(history, no_round, :no, yes_round, :yes) }
   }
 }
 
-pub proof fn decisions_agree(record: History, author: OfficeId) {
-  require record.is_sound()
-  claim not (record.was_said(:decide(author, :yes)) and record.was_said(:decide(author, :no)))
+pub proof fn decisions_agree(history: History, author: OfficeId) {
+  require history.is_sound()
+  claim not (history.was_said(:decide(author, :yes)) and history.was_said(:decide(author, :no)))
 
   prove every yes_at: Size {
-    if record.locks(Round { author, number: yes_at }, :yes) {
-      not record.has_grounds(:decide(author, :no))
+    if history.locks(Round { author, number: yes_at }, :yes) {
+      not history.has_grounds(:decide(author, :no))
     }
   } by {
-    prove every no_at: Size { not record.locks(Round { author, number: no_at }, :no) } by {
-      locks_agree(record, author, yes_at, no_at)
+    prove every no_at: Size { not history.locks(Round { author, number: no_at }, :no) } by {
+      locks_agree(history, author, yes_at, no_at)
     }
   }
 }
 
-pub proof fn loss_needs_winners(record: History, author: OfficeId) {
-  require record.is_sound(), record.was_said(:decide(author, :no))
-  claim record.winner_count() >= record.group.quorum()
+pub proof fn loss_needs_winners(history: History, author: OfficeId) {
+  require history.is_sound(), history.was_said(:decide(author, :no))
+  claim history.winner_count() >= history.group.quorum()
 
   prove every number: Size {
-    if record.locks(Round { author, number }, :no) {
-      record.winner_count() >= record.group.quorum()
+    if history.locks(Round { author, number }, :no) {
+      history.winner_count() >= history.group.quorum()
     }
   } by {
-    confirmed_was_estimated(record, Round { author, number }, :no)
-    estimate_goes_back(record, Round { author, number }, :no)
+    confirmed_was_estimated(history, Round { author, number }, :no)
+    estimate_goes_back(history, Round { author, number }, :no)
   }
 }

@@ -13,9 +13,9 @@ import ./progress { all_settled, has_arrived }
 import ./region { Region }
 import ./rounds { all_began, is_open, round_has_arrived }
 
-spec fn is_lucky(record: History, round: Round) -> Bool {
+spec fn is_lucky(history: History, round: Round) -> Bool {
   every choice: Choice {
-    if record.has_quorum(:confirm(round, choice)) { choice == record.coin.flip(round) }
+    if history.has_quorum(:confirm(round, choice)) { choice == history.coin.flip(round) }
   }
 }
 
@@ -45,30 +45,30 @@ pub proof fn round_is_bound_before_its_flip(
 // A vote that every honest office has begun is over, once the messages have arrived for the rounds
 // up to one whose coin repeats a lucky flip. Later rounds and other votes needn't have.
 pub proof fn luck_ends_the_vote(region: Region, lucky: Round, last: Round) {
-  spec record = region.history()
+  spec history = region.history()
 
   require lucky.author == last.author, lucky.number < last.number
-  require is_lucky(record, lucky), region.coin.flip(last) == region.coin.flip(lucky)
-  require all_began(record, Round { ..last, number: 0 }), have_arrived_up_to(record, last)
-  require every choice: Choice { has_arrived(record, :decide(last.author, choice)) }
+  require is_lucky(history, lucky), region.coin.flip(last) == region.coin.flip(lucky)
+  require all_began(history, Round { ..last, number: 0 }), have_arrived_up_to(history, last)
+  require every choice: Choice { has_arrived(history, :decide(last.author, choice)) }
 
-  claim all_settled(record, :decide(last.author))
+  claim all_settled(history, :decide(last.author))
 
-  rounds.is_open_or_over(record, last.author)
-  if is_open(record, last.author) {
-    side = record.coin.flip(last)
+  rounds.is_open_or_over(history, last.author)
+  if is_open(history, last.author) {
+    side = history.coin.flip(last)
     other: Choice = if side == :yes { :no } else { :yes }
-    all_reach(record, last)
-    luck_holds(record, lucky, last, other)
-    rounds.all_confirm_alike(record, last, side, other)
-    all_decide(record, last)
+    all_reach(history, last)
+    luck_holds(history, lucky, last, other)
+    rounds.all_confirm_alike(history, last, side, other)
+    all_decide(history, last)
   }
 }
 
-spec fn have_arrived_up_to(record: History, last: Round) -> Bool {
+spec fn have_arrived_up_to(history: History, last: Round) -> Bool {
   every round: Round {
     if round.author == last.author and round.number <= last.number {
-      round_has_arrived(record, round)
+      round_has_arrived(history, round)
     }
   }
 }
@@ -92,66 +92,66 @@ proof fn was_said_by_then(now: History, later: History, office: OfficeId, messag
 }
 
 // After a lucky flip, no honest office estimates the other side again.
-proof fn luck_holds(record: History, lucky: Round, round: Round, other: Choice) {
-  require record.is_sound(), is_lucky(record, lucky), other != record.coin.flip(lucky)
+proof fn luck_holds(history: History, lucky: Round, round: Round, other: Choice) {
+  require history.is_sound(), is_lucky(history, lucky), other != history.coin.flip(lucky)
   require round.author == lucky.author, round.number > lucky.number
-  claim not record.was_said(:estimate(round, other))
+  claim not history.was_said(:estimate(round, other))
   decreases round.number
 
   before = Round { ..round, number: round.number - 1 }
   if before != lucky {
-    luck_holds(record, lucky, before, other)
-    agreement.confirmed_was_estimated(record, before, other)
+    luck_holds(history, lucky, before, other)
+    agreement.confirmed_was_estimated(history, before, other)
   }
 }
 
-proof fn all_reach(record: History, round: Round) {
-  require record.is_sound(), is_open(record, round.author), have_arrived_up_to(record, round)
-  require all_began(record, Round { ..round, number: 0 })
-  claim all_began(record, round)
+proof fn all_reach(history: History, round: Round) {
+  require history.is_sound(), is_open(history, round.author), have_arrived_up_to(history, round)
+  require all_began(history, Round { ..round, number: 0 })
+  claim all_began(history, round)
   decreases round.number
 
   if round.number > 0 {
     before = Round { ..round, number: round.number - 1 }
-    all_reach(record, before)
-    prove every office, own in record.offices {
-      if record.is_honest(office) { duty.has_begun(own.outbox, round) }
+    all_reach(history, before)
+    prove every office, own in history.offices {
+      if history.is_honest(office) { duty.has_begun(own.outbox, round) }
     } by {
-      rounds.round_ends(record, before, office)
+      rounds.round_ends(history, before, office)
     }
   }
 }
 
 // When every honest office confirms the coin's side, they all decide on it.
-proof fn all_decide(record: History, round: Round) {
-  spec side = record.coin.flip(round)
+proof fn all_decide(history: History, round: Round) {
+  spec side = history.coin.flip(round)
 
-  require rounds.is_in_play(record, round), progress.all_said(record, :confirm(round, side))
-  require has_arrived(record, :decide(round.author, side))
+  require rounds.is_in_play(history, round), progress.all_said(history, :confirm(round, side))
+  require has_arrived(history, :decide(round.author, side))
 
-  claim all_settled(record, :decide(round.author))
+  claim all_settled(history, :decide(round.author))
 
-  rounds.all_play(record, round)
-  prove every office, own in record.offices {
-    if record.is_honest(office) { own.outbox.has_filled(:decide(round.author)) }
+  rounds.all_play(history, round)
+  prove every office, own in history.offices {
+    if history.is_honest(office) { own.outbox.has_filled(:decide(round.author)) }
   } by {
-    rounds.settles_alike(record, :confirm(round, side), office)
-    rounds.answers_are_heard(record, round, office)
+    rounds.settles_alike(history, :confirm(round, side), office)
+    rounds.answers_are_heard(history, round, office)
   }
 
-  prove record.locks(round, side)
+  prove history.locks(round, side)
   prove every other: Round {
-    if other.author == round.author and record.locks(other, record.coin.flip(other)) {
-      record.coin.flip(other) == side
+    if other.author == round.author and history.locks(other, history.coin.flip(other)) {
+      history.coin.flip(other) == side
     }
   } by {
     if side == :yes {
-      agreement.locks_agree(record, round.author, round.number, other.number)
-    } else if record.coin.flip(other) == :yes {
-      agreement.locks_agree(record, round.author, other.number, round.number)
+      agreement.locks_agree(history, round.author, round.number, other.number)
+    } else if history.coin.flip(other) == :yes {
+      agreement.locks_agree(history, round.author, other.number, round.number)
     }
   }
 
-  progress.is_unanimous(record, :decide(round.author, side))
-  progress.is_heard(record, :decide(round.author, side))
+  progress.is_unanimous(history, :decide(round.author, side))
+  progress.is_heard(history, :decide(round.author, side))
 }
