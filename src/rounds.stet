@@ -195,7 +195,9 @@ pub proof fn is_open_or_over(history: History, author: OfficeId) {
 pub proof fn vote_ends(history: History, round: Round) {
   require history.is_sound(), is_quiet(history), all_began(history, round)
   claim all_settled(history, :decide(round.author))
-  decreases (1 << 56) - round.number
+
+  // A round's number is a Size, so this is how many later rounds there can be.
+  decreases Size.largest() - round.number
 
   is_open_or_over(history, round.author)
   if is_open(history, round.author) {
