@@ -32,7 +32,7 @@ The input:
   beforehand. A faulty one can't report on any others.
 - An office may have no figures. Its report still counts toward the n - f.
 - An unknown field, a negative figure and a normal of 0 are refused. A figure may be quoted, as "5.5".
-- A month of null is malformed. Years run from 0000 to 9999.
+- A month is written as YYYY-MM, with a year from 0000 to 9999. Anything else is refused, even null.
 - Names match exactly, including case, and there's no fixed alphabet. So "Coastal" with a Latin a and
   with a Cyrillic one are two districts, and a name may imitate a row. Only these are refused, in the
   input or in a record, even for a district that's about to be dropped:
@@ -53,16 +53,25 @@ What's printed:
 - Every section of a bulletin is always printed, and says "none" if it's empty.
 - Reports and districts are printed in the input's order. Of equally dry figures, the first office's
   is shown. Percentages are rounded down.
-- The notice for an input with no districts is just its first line.
-- Only an ASCII comma puts a name in quotes in a notice.
+- A notice's lines go emergency, warning, watch, unconfirmed, unknown and "a report is missing". A
+  district with no agreed figure is marked unknown even if a dry level is kept for it. A line with no
+  districts is left off, and none is wrapped. A trace still comes first.
+- The closing line reads "Rainfall was normal everywhere." if no district is named. The notice for an
+  input with no districts is just its first line.
+- Only an ASCII comma puts a name in quotes in a notice. Nothing in a name is escaped, even a quote.
 - Output that can't be written may exit with 101.
 
 Records:
+- A record is refused if it's missing or malformed, has a "since" after its month, or isn't for a
+  month before the input's. So is one with a dry district that the input lacks. Other districts that
+  the input lacks are dropped.
+- `--save` or `--last` given more than once is refused, even with the same file. So is `--lift` without
+  `--last`, or of a district that isn't dry in the record.
 - Lifting a district twice is the same as lifting it once. `--lift` doesn't excuse a dry district
   that's missing from the input.
 - `--save` onto the input is refused by any name that leads to it, such as a link.
 - A file with only spaces or line breaks in it isn't empty, so `--save` won't replace it.
-- Refusals come before the trace. The record is written after the trace and before the bulletin, so
-  a run that can't write it may have printed a trace.
+- A refused run prints no bulletin, and refusals come before the trace. The record is written after
+  the trace and before the bulletin, so a run that can't write it may have printed a trace.
 - If the `--save` file changes during a run, as when another run saves to it, the record counts as
   one that can't be written. The other's is left in place.

@@ -61,6 +61,10 @@ test "of several mistakes, the one that's refused is always the same" with scena
 
 const readme: Str = embed "../README.md"
 
+test "README.md shows the example's input as it is" {
+  expect readme.contains(example.lines().map(line => "    {line}\n").join(""))
+}
+
 // An indented block that follows a paragraph of just "prints" is the output of the command above.
 test "the examples in README.md run as shown, in order" with scenarios {
   files: List<(Text, Text)> = [
